@@ -1,0 +1,21 @@
+// Tracks upcoming catches as bits. Jugglers call these the states of a pattern.
+
+import ./notation { Height }
+
+// Bit k is set if a ball comes down k beats from now. Nothing is thrown above 35, so once that beat
+// has passed, every ball is due within 34 more.
+pub type Catches = u64 where it < 1 << 35
+
+pub fn is_due(catches: Catches, beats: Height) -> Bool { (catches >> beats) & 1 == 1 }
+
+// A ball that comes down has to be thrown, to a beat that's free. An empty hand can only do a 0.
+pub fn can_throw(catches: Catches, height: Height) -> Bool {
+  is_due(catches, 0) == (height > 0) and not is_due(catches, height)
+}
+
+// Returns the catches as they are one beat later. A 0 sets the bit that's shifted out.
+pub fn after_throw(catches: Catches, height: Height) -> Catches {
+  (catches | (u64(1) << height)) >> 1
+}
+
+pub fn ball_count(catches: Catches) -> Size { catches.count_ones() }
