@@ -6,7 +6,10 @@ import ./notation { Height }
 // has passed, every ball is due within 34 more.
 pub type Catches = u64 where it < 1 << 35
 
-pub fn is_due(catches: Catches, beats: Height) -> Bool { (catches >> beats) & 1 == 1 }
+// A number of beats, up to the longest that a ball can be in the air.
+pub type Beats = Int where 0 <= it <= 35
+
+pub fn is_due(catches: Catches, beats: Beats) -> Bool { (catches >> beats) & 1 == 1 }
 
 // A ball that comes down has to be thrown, to a beat that's free. An empty hand can only do a 0.
 pub fn can_throw(catches: Catches, height: Height) -> Bool {

@@ -49,3 +49,42 @@ pub fn all_throws(longest: Int, highest: Int) -> List<List<Int>> {
 
   all
 }
+
+// How few throws lead from any beat of one pattern to any beat of the other, by trying them all.
+pub fn fewest_throws(from: [Int], to: [Int], limit: Int) -> Int {
+  var goals = Set<Air>(), reached = Set<Air>()
+  for at in 0..to.size { goals.add(air_before(to, at)) }
+  for at in 0..from.size { reached.add(air_before(from, at)) }
+
+  for count in 0..100 {
+    if reached.any(air => goals.has(air)) { return count }
+    var next = Set<Air>()
+    for air in reached {
+      for height in 0..=limit {
+        if throw_once(air, height) is some(after) { next.add(after) }
+      }
+    }
+
+    reached = next
+  }
+
+  panic("the patterns don't connect")
+}
+
+// Makes a pattern by swapping where neighboring throws of a cascade or a fountain land.
+pub fn swapped(balls: Int, period: Int, swaps: [u8]) -> List<Int> {
+  var throws = List.filled(period, balls)
+  for place in swaps {
+    first = Int(place) % period
+    second = (first + 1) % period
+    (a, b) = (throws[second] + 1, throws[first] - 1)
+    if first != second and a <= 35 and b >= 0 {
+      throws[first] = a
+      throws[second] = b
+    }
+  }
+
+  throws
+}
+
+pub fn numbers(throws: [u8]) -> List<Int> { throws.map(height => Int(height)) }

@@ -1,0 +1,66 @@
+import ./model { numbers }
+
+fn between(from: Str, to: Str) -> Transition { shortest(Pattern.parse(from), Pattern.parse(to)) }
+
+fn pattern_of(throws: [Int]) -> Pattern { Pattern.of(throws.map(height => Height(height))) }
+
+test "a 4 leads from the cascade into the shower, and a 2 leads back" {
+  expect between("3", "51") == Transition { exit: 0, throws: [4], entry: 0 }
+  expect between("51", "3") == Transition { exit: 0, throws: [2], entry: 0 }
+}
+
+test "it doesn't matter where a pattern's notation starts" {
+  expect between("3", "15") == Transition { exit: 0, throws: [4], entry: 1 }
+  expect between("15", "3") == Transition { exit: 1, throws: [2], entry: 0 }
+}
+
+test "patterns that already connect get no throws" {
+  expect between("3", each("3", "441", "414", "531", "55500")).throws.is_empty()
+  expect between("441", "51") == Transition { exit: 1, throws: [], entry: 0 }
+  expect between("0", "00").throws.is_empty()
+}
+
+test "a transition keeps its throws low while it waits for a high ball" {
+  expect between("600", "2").throws == [1, 1]
+  expect between("z000000", "5").throws.size == 24
+}
+
+fn expect_sound(from: Pattern, to: Pattern, found: Transition) {
+  start = model.air_before(numbers(from.throws()), found.exit)
+  goal = model.air_before(numbers(to.throws()), found.entry)
+  expect model.throw_all(start, numbers(found.throws)) == goal
+  expect found.throws.all(height => height <= max(from.highest_throw(), to.highest_throw()))
+}
+
+test "between small patterns, trying every throw finds nothing shorter" {
+  balls = each(0..=6)
+  small = model.all_throws(3, 7).filter(throws => {
+    throws.sum() == balls * throws.size and model.can_juggle(throws)
+  })
+
+  for from in small {
+    for to in small {
+      found = shortest(pattern_of(from), pattern_of(to))
+      expect_sound(pattern_of(from), pattern_of(to), found)
+      expect found.throws.size == model.fewest_throws(from, to, limit: 8)
+    }
+  }
+}
+
+type Period = Int where 1 <= it <= 8
+
+test "any two patterns with as many balls are joined" (
+  balls: Height,
+  periods: (Period, Period),
+  swaps: (List<u8>, List<u8>),
+) {
+  from = pattern_of(model.swapped(balls, periods.0, swaps.0))
+  to = pattern_of(model.swapped(balls, periods.1, swaps.1))
+  expect_sound(from, to, shortest(from, to))
+}
+
+test "the highest patterns are joined, both ways" {
+  (high, low) = each(("z1", "i"), ("zz00000", "a"), ("zx", "y"), ("z000000", "91"))
+  (from, to) = each((high, low), (low, high))
+  expect_sound(Pattern.parse(from), Pattern.parse(to), between(from, to))
+}
