@@ -47,6 +47,21 @@ export fn Pattern.highest_throw(self) -> Height {
   @heights.max() else panic("a pattern has at least one throw")
 }
 
+// Returns the throws from beat `start`, going round, up to but not including beat `end`. They last
+// a whole round at least, and long enough for every ball to be thrown.
+pub fn Pattern.stretch(self, start: Size, end: Size) -> List<Height> {
+  require start < @heights.size, end < @heights.size
+
+  least = max(@heights.size, Int(@highest_throw()))
+  var throws = List<Height>(), at = start
+  while throws.size < least or at != end {
+    throws.push(@heights[at])
+    at = (at + 1) % @heights.size
+  }
+
+  throws
+}
+
 fn states_of(throws: [Height]) -> List<Catches> {
   // Whatever is in the air as a round starts was thrown in the 35 beats before it.
   var state: Catches = 0

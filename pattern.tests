@@ -43,3 +43,10 @@ test "every small pattern is judged as a juggler would" {
 test "so is every pattern of one or two throws, up to z" {
   for throws in model.all_throws(2, 35) { expect_as_in_model(throws) }
 }
+
+test "a stretch goes round until every ball has been thrown" {
+  expect Pattern.parse("3").stretch(0, 0) == [3, 3, 3]
+  expect Pattern.parse("51").stretch(1, 0) == [1, 5, 1, 5, 1]
+  expect Pattern.parse("42333").stretch(0, 1) == [4, 2, 3, 3, 3, 4]
+  expect Pattern.parse("0").stretch(0, 0) == [0]
+}
