@@ -4,12 +4,13 @@ mod diagram;
 
 use std::error::Error;
 use std::process::ExitCode;
-use stet_siteswap::{stet, Pattern, PatternParseFailure};
+use stet_siteswap::{plan_routine, stet, write_throws, Pattern, PatternParseFailure, Transition};
 
 type Result<T> = std::result::Result<T, Box<dyn Error>>;
 
 const USAGE: &str = "\
-usage: animator check PATTERN";
+usage: animator check PATTERN
+       animator routine FIRST SECOND HIGHEST_THROW";
 
 fn main() -> ExitCode {
     let args: Vec<String> = std::env::args_os()
@@ -18,6 +19,7 @@ fn main() -> ExitCode {
         .collect();
     let outcome = match args.iter().map(String::as_str).collect::<Vec<_>>()[..] {
         ["check", pattern] => check(pattern),
+        ["routine", first, second, limit] => routine(first, second, limit),
         _ => {
             eprintln!("{USAGE}");
             return ExitCode::from(2);
@@ -37,6 +39,38 @@ fn main() -> ExitCode {
 
 fn check(text: &str) -> Result<String> {
     Ok(format!("{}\n", summary(&parse(text)?)?))
+}
+
+fn routine(first: &str, second: &str, limit: &str) -> Result<String> {
+    let (first, second) = (parse(first)?, parse(second)?);
+    let routine = plan_routine(&first, &second, parse_limit(limit)?)?;
+    Ok(format!(
+        "A is {first}, and B is {second}.\nWay in:  {}\nWay out: {}\n{}",
+        directions(&routine.way_in, 'A', 'B')?,
+        directions(&routine.way_out, 'B', 'A')?,
+        diagram::routine(&routine)?,
+    ))
+}
+
+fn directions(way: &Transition, from: char, to: char) -> Result<String> {
+    let (exit, entry) = (way.exit + 1, way.entry + 1);
+    let throws = if way.throws.is_empty() {
+        "no extra throws".to_string()
+    } else {
+        format!("throw {}", write_throws(&way.throws)?)
+    };
+    Ok(format!(
+        "{throws} (leave {from} before its beat {exit}, enter {to} at its beat {entry})"
+    ))
+}
+
+/// Reads a number, or a throw's letter such as b for 11.
+fn parse_limit(text: &str) -> Result<i64> {
+    let letter = text.parse::<char>().ok().and_then(|c| c.to_digit(36));
+    let limit = letter.or_else(|| text.parse().ok()).map(i64::from);
+    limit.ok_or_else(|| {
+        format!("can't read {text:?} as the highest throw: use a number such as 7").into()
+    })
 }
 
 fn summary(pattern: &Pattern) -> Result<String> {
