@@ -1,6 +1,7 @@
 //! A small juggling animator, which calls the siteswap library.
 
 mod diagram;
+mod saved;
 
 use std::error::Error;
 use std::process::ExitCode;
@@ -10,7 +11,10 @@ type Result<T> = std::result::Result<T, Box<dyn Error>>;
 
 const USAGE: &str = "\
 usage: animator check PATTERN
-       animator routine FIRST SECOND HIGHEST_THROW";
+       animator routine FIRST SECOND HIGHEST_THROW
+       animator save @NAME PATTERN
+       animator list
+A pattern is siteswap, such as 531, or a saved @NAME.";
 
 fn main() -> ExitCode {
     let args: Vec<String> = std::env::args_os()
@@ -20,6 +24,8 @@ fn main() -> ExitCode {
     let outcome = match args.iter().map(String::as_str).collect::<Vec<_>>()[..] {
         ["check", pattern] => check(pattern),
         ["routine", first, second, limit] => routine(first, second, limit),
+        ["save", name, pattern] => save(name, pattern),
+        ["list"] => list(),
         _ => {
             eprintln!("{USAGE}");
             return ExitCode::from(2);
@@ -50,6 +56,17 @@ fn routine(first: &str, second: &str, limit: &str) -> Result<String> {
         directions(&routine.way_out, 'B', 'A')?,
         diagram::routine(&routine)?,
     ))
+}
+
+fn save(name: &str, text: &str) -> Result<String> {
+    let pattern = parse(text)?;
+    saved::save(name, &pattern.text()?)?;
+    Ok(format!("saved {pattern} as {name}\n"))
+}
+
+fn list() -> Result<String> {
+    let line = |name: &String| Ok(format!("{name} {}\n", saved::load(name)?));
+    saved::names()?.iter().map(line).collect()
 }
 
 fn directions(way: &Transition, from: char, to: char) -> Result<String> {
@@ -83,7 +100,12 @@ fn summary(pattern: &Pattern) -> Result<String> {
 }
 
 fn parse(text: &str) -> Result<Pattern> {
-    match Pattern::parse(text) {
+    let text = if saved::is_name(text) {
+        saved::load(text)?
+    } else {
+        text.to_string()
+    };
+    match Pattern::parse(&text) {
         Ok(pattern) => Ok(pattern),
         Err(stet::Error::Failed(PatternParseFailure::Unjugglable(problem))) => {
             Err(diagram::collisions(&problem)?.into())

@@ -1,13 +1,29 @@
 //! Runs the built animator as a juggler would.
 
+use std::fs;
+use std::path::{Path, PathBuf};
 use std::process::Command;
 
 /// The exit code, the standard output and the standard error.
 type Outcome = (i32, String, String);
 
 fn run(args: &[&str]) -> Outcome {
+    run_in(Path::new(env!("CARGO_TARGET_TMPDIR")), args)
+}
+
+fn empty_folder(name: &str) -> PathBuf {
+    let folder = Path::new(env!("CARGO_TARGET_TMPDIR")).join(name);
+    if folder.exists() {
+        fs::remove_dir_all(&folder).unwrap();
+    }
+    fs::create_dir_all(&folder).unwrap();
+    folder
+}
+
+fn run_in(folder: &Path, args: &[&str]) -> Outcome {
     let output = Command::new(env!("CARGO_BIN_EXE_animator"))
         .args(args)
+        .current_dir(folder)
         .output()
         .unwrap();
     let text = |bytes| String::from_utf8(bytes).unwrap();
@@ -114,4 +130,56 @@ fn says_why_there_is_no_routine() {
     assert_eq!(run(&["routine", "6", "b1", "a"]), refused(high));
     let limit = "can't read \"-1\" as the highest throw: use a number such as 7\n";
     assert_eq!(run(&["routine", "3", "3", "-1"]), refused(limit));
+}
+
+#[test]
+fn keeps_saved_patterns() {
+    let folder = empty_folder("keeps");
+    let here = |args: &[&str]| run_in(&folder, args);
+    assert_eq!(here(&["list"]), printed(""));
+    assert_eq!(
+        here(&["save", "@shower", "7 1"]),
+        printed("saved 71 as @shower\n")
+    );
+    assert_eq!(here(&["save", "@cascade", "3"]).0, 0);
+    assert_eq!(here(&["save", "@shower", "51"]).0, 0);
+    assert_eq!(here(&["list"]), printed("@cascade 3\n@shower 51\n"));
+    assert_eq!(
+        here(&["routine", "@cascade", "@shower", "5"]),
+        run(&["routine", "3", "51", "5"])
+    );
+    assert_eq!(
+        here(&["check", "@box"]),
+        refused("no pattern is saved as @box\n")
+    );
+}
+
+#[test]
+fn a_refused_save_changes_nothing() {
+    let folder = empty_folder("refused");
+    let here = |args: &[&str]| run_in(&folder, args);
+    assert_eq!(here(&["save", "@mine", "531"]).0, 0);
+    assert_eq!(here(&["save", "@mine", "532"]).0, 1);
+    for name in ["mine", "@", "@Mine", "@mine/../../away"] {
+        let expected = format!("{name:?} isn't a name: use @ and then a to z, 0 to 9 or -\n");
+        assert_eq!(here(&["save", name, "3"]), refused(&expected));
+    }
+    assert_eq!(here(&["list"]), printed("@mine 531\n"));
+}
+
+#[test]
+fn saves_at_the_same_time_lose_nothing() {
+    let folder = &empty_folder("together");
+    std::thread::scope(|scope| {
+        for n in 1..=9 {
+            scope.spawn(move || {
+                for name in [format!("@own-{n}"), "@shared".to_string()] {
+                    assert_eq!(run_in(folder, &["save", &name, &n.to_string()]).0, 0);
+                }
+            });
+        }
+    });
+    let own: String = (1..=9).map(|n| format!("@own-{n} {n}\n")).collect();
+    let listed = run_in(folder, &["list"]);
+    assert!((1..=9).any(|n| listed == printed(&format!("{own}@shared {n}\n"))));
 }

@@ -1,0 +1,68 @@
+//! The juggler's saved patterns. Each has its own file, so saving one can't harm another.
+
+use crate::Result;
+use std::fs::{self, File};
+use std::io::{self, ErrorKind, Write};
+use std::path::{Path, PathBuf};
+
+const FOLDER: &str = "saved-patterns";
+
+/// Names begin with @, since a word such as "shower" would also be siteswap.
+pub fn is_name(text: &str) -> bool {
+    text.starts_with('@')
+}
+
+/// Capitals are left out because some disks would take two spellings for one file.
+fn is_valid_name(name: &str) -> bool {
+    let is_allowed = |c| matches!(c, 'a'..='z' | '0'..='9' | '-');
+    name.strip_prefix('@')
+        .is_some_and(|word| !word.is_empty() && word.chars().all(is_allowed))
+}
+
+fn path_of(name: &str) -> Result<PathBuf> {
+    if !is_valid_name(name) {
+        return Err(format!("{name:?} isn't a name: use @ and then a to z, 0 to 9 or -").into());
+    }
+    Ok(Path::new(FOLDER).join(name))
+}
+
+pub fn save(name: &str, notation: &str) -> Result<()> {
+    replace_file(&path_of(name)?, notation)
+        .map_err(|error| format!("can't save {name}: {error}").into())
+}
+
+/// Writes a draft and renames it, so that the file is never half written.
+fn replace_file(path: &Path, line: &str) -> io::Result<()> {
+    fs::create_dir_all(FOLDER)?;
+    let draft = Path::new(FOLDER).join(format!(".draft-{}", std::process::id()));
+    let mut file = File::create(&draft)?;
+    writeln!(file, "{line}")?;
+    file.sync_all()?;
+    fs::rename(draft, path)
+}
+
+pub fn load(name: &str) -> Result<String> {
+    match fs::read_to_string(path_of(name)?) {
+        Ok(text) => Ok(text.trim_end().to_string()),
+        Err(error) if error.kind() == ErrorKind::NotFound => {
+            Err(format!("no pattern is saved as {name}").into())
+        }
+        Err(error) => Err(format!("can't load {name}: {error}").into()),
+    }
+}
+
+/// Returns the saved names, in order.
+pub fn names() -> Result<Vec<String>> {
+    let entries = match fs::read_dir(FOLDER) {
+        Ok(entries) => entries,
+        Err(error) if error.kind() == ErrorKind::NotFound => return Ok(Vec::new()),
+        Err(error) => return Err(format!("can't list {FOLDER}: {error}").into()),
+    };
+    let mut names = Vec::new();
+    for entry in entries {
+        names.push(entry?.file_name().to_string_lossy().into_owned());
+    }
+    names.retain(|name| is_valid_name(name));
+    names.sort();
+    Ok(names)
+}
