@@ -18,7 +18,22 @@ pub fn can_throw(catches: Catches, height: Height) -> Bool {
 
 // Returns the catches as they are one beat later. A 0 sets the bit that's shifted out.
 pub fn after_throw(catches: Catches, height: Height) -> Catches {
+  claim every k in 0..35 {
+    is_due(result, k) == (is_due(catches, k + 1) or k + 1 == height)
+  }
+
+  claim if can_throw(catches, height) { ball_count(result) == ball_count(catches) }
+
   (catches | (u64(1) << height)) >> 1
+}
+
+// Each throw can be made from its state, and leads to the next. The last leads back to the first.
+pub spec fn is_cycle(throws: [Height], states: [Catches]) -> Bool {
+  states.size == throws.size and every at in 0..throws.size {
+    can_throw(states[at], throws[at])
+      and after_throw(states[at], throws[at])
+        == states[if at + 1 < states.size { at + 1 } else { 0 }]
+  }
 }
 
 pub fn ball_count(catches: Catches) -> Size { catches.count_ones() }

@@ -1,7 +1,9 @@
 // A pattern that's known to be possible, with its upcoming catches on each beat.
 
-import ./catches { Catches, after_throw, ball_count }
-import ./collisions { Collision }
+part proofs/pattern
+
+import ./catches { Catches, after_throw, ball_count, can_throw, is_cycle, is_due }
+import ./collisions { Collision, are_all_collisions, is_jugglable, landing }
 import ./notation { Height, NotationError }
 
 // A siteswap pattern that can be juggled.
@@ -10,6 +12,7 @@ pub type Pattern {
   // The upcoming catches just before each of those throws.
   pub readonly states: List<Catches>,
 } where heights.size > 0 and states.size == heights.size
+  claim is_cycle(@heights, @states)
 
 // A pattern that can't be juggled, with every group of its throws that would land together.
 pub data Unjugglable { throws: List<Height>, collisions: List<Collision> }
@@ -27,11 +30,24 @@ Pattern is Shown {
 
 // Reads and checks a pattern such as "531". The letters a to z are the throws 10 to 35.
 export fn Pattern.parse(text: Str) -> Pattern fails NotationError | Unjugglable {
+  claim if notation.read_throws(text) returns throws {
+    if is_jugglable(throws) {
+      succeeds and result.heights == throws
+    } else {
+      fails Unjugglable { collisions: found, .. } and are_all_collisions(throws, found)
+    }
+  }
+
   Pattern.of(notation.read_throws(text))
 }
 
 pub fn Pattern.of(throws: [Height]) -> Pattern fails Unjugglable {
   require throws.size > 0
+  claim if is_jugglable(throws) {
+    succeeds and result.heights == throws
+  } else {
+    fails Unjugglable { collisions: found, .. } and are_all_collisions(throws, found)
+  }
 
   found = collisions.find(throws)
   if not found.is_empty() { fail Unjugglable { throws: copy throws, collisions: found } }
@@ -63,17 +79,28 @@ pub fn Pattern.stretch(self, start: Size, end: Size) -> List<Height> {
 }
 
 fn states_of(throws: [Height]) -> List<Catches> {
+  proved require throws.size > 0 and is_jugglable(throws)
+  claim is_cycle(throws, result)
+
   // Whatever is in the air as a round starts was thrown in the 35 beats before it.
   var state: Catches = 0
   for beat in -35..0 {
+    invariant is_state_on(throws, beat, state)
+
+    proof state_advances(throws, beat, state)
     state = after_throw(state, throws[beat.floor_mod(throws.size)])
   }
 
   var states = List<Catches>()
-  for height in throws {
+  for at, height in throws {
+    invariant states.size == at and is_state_on(throws, at, state)
+    invariant every done in 0..at { is_state_on(throws, done, states[done]) }
+
+    proof state_advances(throws, at, state)
     states.push(state)
     state = after_throw(state, height)
   }
 
+  proof states_form_a_cycle(throws, states)
   states
 }

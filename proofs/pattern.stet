@@ -1,0 +1,129 @@
+// Why a pattern without collisions goes round a cycle of states.
+
+part of pattern
+
+// The place in a round of a beat that may be in any round, even one before beat 0.
+spec fn place(beat: Int, period: Int) -> Int {
+  claim if period > 0 { 0 <= result < period }
+
+  if period <= 0 { 0 } else if beat % period < 0 { beat % period + period } else { beat % period }
+}
+
+proof fn place_repeats(beat: Int, rounds: Int, period: Int) {
+  require period > 0
+  claim place(beat + rounds * period, period) == place(beat, period)
+
+  spec before = rounds_before(beat, period)
+  spec after = rounds_before(beat + rounds * period, period)
+  prove (before + rounds - after) * period
+    == place(beat + rounds * period, period) - place(beat, period)
+  prove before + rounds == after
+}
+
+spec fn rounds_before(beat: Int, period: Int) -> Int {
+  claim if period > 0 { beat == result * period + place(beat, period) }
+
+  if period <= 0 { 0 } else if beat % period < 0 { beat / period - 1 } else { beat / period }
+}
+
+spec fn throw_on(throws: [Height], beat: Int) -> Height {
+  throws.get(place(beat, throws.size)) else 0
+}
+
+proof fn lands_in_its_place(throws: [Height], beat: Int) {
+  require throws.size > 0
+  claim landing(throws, place(beat, throws.size))
+    == place(beat + throw_on(throws, beat), throws.size)
+
+  place_repeats(
+    place(beat, throws.size) + throw_on(throws, beat),
+    rounds_before(beat, throws.size),
+    throws.size,
+  )
+}
+
+// A ball that was thrown before `now` comes down on `beat`.
+spec fn is_coming(throws: [Height], now: Int, beat: Int) -> Bool {
+  any thrown in -35..now { thrown + throw_on(throws, thrown) == beat }
+}
+
+spec fn is_state_on(throws: [Height], now: Int, state: Catches) -> Bool {
+  every k in 0..=35 { is_due(state, k) == is_coming(throws, now, now + k) }
+}
+
+proof fn state_advances(throws: [Height], now: Int, state: Catches) {
+  require now >= -35, is_state_on(throws, now, state)
+  claim is_state_on(throws, now + 1, after_throw(state, throw_on(throws, now)))
+}
+
+proof fn same_catches(a: Catches, b: Catches) {
+  require every k in 0..35 { is_due(a, k) == is_due(b, k) }
+  claim a == b
+}
+
+proof fn coming_repeats(throws: [Height], k: Int) {
+  require throws.size > 0, k >= 0
+  claim is_coming(throws, 0, k) == is_coming(throws, throws.size, throws.size + k)
+
+  prove every thrown in -35..0 {
+    throw_on(throws, thrown + throws.size) == throw_on(throws, thrown)
+  } by {
+    place_repeats(thrown, 1, throws.size)
+  }
+
+  prove every thrown in -35..throws.size {
+    throw_on(throws, thrown - throws.size) == throw_on(throws, thrown)
+  } by {
+    place_repeats(thrown, -1, throws.size)
+  }
+}
+
+proof fn target_is_free(throws: [Height], at: Int) {
+  require is_jugglable(throws), 0 <= at < throws.size
+  claim not is_coming(throws, at, at + throws[at])
+
+  prove every thrown in -35..at { thrown + throw_on(throws, thrown) != at + throws[at] } by {
+    lands_in_its_place(throws, thrown)
+    lands_in_its_place(throws, at)
+  }
+}
+
+// There are as many throws as beats, and no two land together, so one lands on each beat.
+proof fn hand_has_a_ball(throws: [Height], at: Int) {
+  require is_jugglable(throws), 0 <= at < throws.size, throws[at] > 0
+  claim is_coming(throws, at, at)
+
+  pigeonhole_in_range(range_list(0, throws.size), i => landing(throws, i), 0, throws.size)
+  if range_list(0, throws.size).first_where(i => landing(throws, i) == at) is some(source) {
+    spec thrown = at - throws[source]
+    place_repeats(source, -rounds_before(source + throws[source], throws.size), throws.size)
+    prove place(thrown, throws.size) == source
+    prove thrown + throw_on(throws, thrown) == at
+  }
+}
+
+proof fn states_form_a_cycle(throws: [Height], states: [Catches]) {
+  require is_jugglable(throws), states.size == throws.size
+  require every at in 0..throws.size { is_state_on(throws, at, states[at]) }
+  claim is_cycle(throws, states)
+
+  prove every at in 0..throws.size { can_throw(states[at], throws[at]) } by {
+    target_is_free(throws, at)
+    if throws[at] > 0 { hand_has_a_ball(throws, at) }
+  }
+
+  prove every at in 0..throws.size {
+    after_throw(states[at], throws[at]) == states[if at + 1 < states.size { at + 1 } else { 0 }]
+  } by {
+    spec next = if at + 1 < states.size { at + 1 } else { 0 }
+    prove throw_on(throws, at) == throws[at]
+    state_advances(throws, at, states[at])
+    prove every k in 0..35 {
+      is_due(after_throw(states[at], throws[at]), k) == is_due(states[next], k)
+    } by {
+      coming_repeats(throws, k)
+    }
+
+    same_catches(after_throw(states[at], throws[at]), states[next])
+  }
+}
