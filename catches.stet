@@ -27,6 +27,13 @@ pub fn after_throw(catches: Catches, height: Height) -> Catches {
   (catches | (u64(1) << height)) >> 1
 }
 
+// The catches after these throws, or none if one of them can't be made.
+pub spec fn after_throws(start: Catches, throws: [Height]) -> Catches? {
+  last = throws.last() else return start
+  before = try after_throws(start, throws[..throws.size - 1])
+  if can_throw(before, last) { after_throw(before, last) } else { none }
+}
+
 // Each throw can be made from its state, and leads to the next. The last leads back to the first.
 pub spec fn is_cycle(throws: [Height], states: [Catches]) -> Bool {
   states.size == throws.size and every at in 0..throws.size {

@@ -57,9 +57,15 @@ pub fn Pattern.of(throws: [Height]) -> Pattern fails Unjugglable {
 // One round of the pattern, as it was written.
 export fn Pattern.throws(self) -> List<Height> { @heights }
 
-export fn Pattern.balls(self) -> Size { ball_count(@states[0]) }
+export fn Pattern.balls(self) -> Size {
+  claim every state in @states { ball_count(state) == result }
+
+  ball_count(@states[0])
+}
 
 export fn Pattern.highest_throw(self) -> Height {
+  claim @heights.has(result) and every height in @heights { height <= result }
+
   @heights.max() else panic("a pattern has at least one throw")
 }
 

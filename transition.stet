@@ -4,7 +4,9 @@
 // within that many beats have been thrown again, and can be anywhere. The rest haven't moved. So a
 // goal can be reached in that many throws exactly when it has a place for each of the rest.
 
-import ./catches { Beats, Catches, after_throw }
+part proofs/transition
+
+import ./catches { Beats, Catches, after_throw, after_throws, ball_count, can_throw }
 import ./notation { Height }
 import ./pattern { Pattern }
 
@@ -18,14 +20,43 @@ pub data Transition {
   entry: Size,
 }
 
+// The throws can be made from beat `exit` of one pattern, and leave the balls just as they are on
+// beat `entry` of the other.
+pub spec fn joins(from: Pattern, exit: Int, throws: [Height], to: Pattern, entry: Int) -> Bool {
+  0 <= exit < from.states.size
+    and 0 <= entry < to.states.size
+    and after_throws(from.states[exit], throws) == to.states[entry]
+}
+
+// The way joins the patterns, and no fewer throws do, of any height and between any of their beats.
+pub spec fn is_shortest(from: Pattern, way: Transition, to: Pattern) -> Bool {
+  joins(from, way.exit, way.throws, to, way.entry) and every other: Transition {
+    if joins(from, other.exit, other.throws, to, other.entry) {
+      other.throws.size >= way.throws.size
+    }
+  }
+}
+
 // Ties go to the earliest exit, and then to the earliest entry.
 pub fn shortest(from: Pattern, to: Pattern) -> Transition {
-  require from.balls() == to.balls()
+  proved require from.balls() == to.balls()
+  claim is_shortest(from, result, to)
+  claim every height in result.throws { height <= max(from.highest_throw(), to.highest_throw()) }
 
-  for count in 0..=35 {
+  spec highest = max(from.highest_throw(), to.highest_throw())
+  for count in 0..36 {
+    invariant every fewer in 0..count { is_out_of_reach(from.states, to.states, fewer) }
+
     for exit, start in from.states {
+      invariant is_out_of_reach(from.states[..exit], to.states, count)
+
       for entry, goal in to.states {
+        invariant every done in 0..entry { not can_reach(start, to.states[done], count) }
+
         if can_reach(start, goal, count) {
+          proof needs_at_least(from, to, count)
+          proof lands_within(from, exit, highest)
+          proof lands_within(to, entry, highest)
           return Transition { exit, throws: bridge(start, goal, count), entry }
         }
       }
@@ -40,8 +71,17 @@ fn can_reach(start: Catches, goal: Catches, count: Beats) -> Bool { (start >> co
 // Throwing each ball as low as it can go never takes it above both patterns' own throws, so the
 // juggler's limit plays no part here.
 fn bridge(start: Catches, goal: Catches, count: Beats) -> List<Height> {
+  proved require ball_count(start) == ball_count(goal) and can_reach(start, goal, count)
+  claim result.size == count and after_throws(start, result) == goal
+  claim every height in result { height <= (start | goal).bit_width() }
+
   var throws = List<Height>(), state = start
   for done in 0..count {
+    invariant throws.size == done and after_throws(start, throws) == state
+    invariant ball_count(state) == ball_count(goal) and can_reach(state, goal, count - done)
+    invariant (state | goal).bit_width() <= (start | goal).bit_width()
+    invariant every height in throws { height <= (start | goal).bit_width() }
+
     height = lowest_useful_throw(state, goal, count - done)
     throws.push(height)
     state = after_throw(state, height)
@@ -53,6 +93,12 @@ fn bridge(start: Catches, goal: Catches, count: Beats) -> List<Height> {
 // A throw is useful if it lands on a free beat, either in time to be thrown again or where the goal
 // has a ball. If the hand is empty, that's a 0.
 fn lowest_useful_throw(state: Catches, goal: Catches, throws_left: Beats) -> Height {
+  proved require throws_left > 0
+  proved require ball_count(state) == ball_count(goal) and can_reach(state, goal, throws_left)
+  claim can_throw(state, result) and can_reach(after_throw(state, result), goal, throws_left - 1)
+  claim result <= (state | goal).bit_width()
+
   useful = ((u64(1) << throws_left) - 1) | (goal <<% throws_left)
+  proof some_low_beat_is_free(state, goal, throws_left, (state | goal).bit_width())
   Height((useful & ~state).trailing_zeros())
 }
