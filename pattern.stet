@@ -2,7 +2,7 @@
 
 part proofs/pattern
 
-import ./catches { Catches, after_throw, ball_count, can_throw, is_cycle, is_due }
+import ./catches { Catches, after_throw, after_throws, ball_count, can_throw, is_cycle, is_due }
 import ./collisions { Collision, are_all_collisions, is_jugglable, landing }
 import ./notation { Height, NotationError }
 
@@ -69,14 +69,32 @@ export fn Pattern.highest_throw(self) -> Height {
   @heights.max() else panic("a pattern has at least one throw")
 }
 
+// The throws are the pattern's own, in order from beat `start` and for a whole round at least, and
+// beat `end` comes next.
+pub spec fn is_stretch(pattern: Pattern, start: Int, throws: [Height], end: Int) -> Bool {
+  period = pattern.heights.size
+  start >= 0
+    and throws.size >= period
+    and (start + throws.size) % period == end
+    and every k in 0..throws.size { throws[k] == pattern.heights[(start + k) % period] }
+}
+
 // Returns the throws from beat `start`, going round, up to but not including beat `end`. They last
 // a whole round at least, and long enough for every ball to be thrown.
 pub fn Pattern.stretch(self, start: Size, end: Size) -> List<Height> {
   require start < @heights.size, end < @heights.size
+  claim is_stretch(self, start, result, end)
+  claim after_throws(@states[start], result) == @states[end]
+  claim every height in result { height <= @highest_throw() }
 
   least = max(@heights.size, Int(@highest_throw()))
   var throws = List<Height>(), at = start
   while throws.size < least or at != end {
+    invariant at == (start + throws.size) % @heights.size
+    invariant every k in 0..throws.size { throws[k] == @heights[(start + k) % @heights.size] }
+    invariant after_throws(@states[start], throws) == @states[at]
+
+    proof next_place(start + throws.size, @heights.size)
     throws.push(@heights[at])
     at = (at + 1) % @heights.size
   }

@@ -2,9 +2,13 @@
 //
 // Read each pattern with `Pattern.parse`, and pass them to `plan_routine`.
 
+part proofs/routine
+
+import ./catches { Catches, after_throws }
+import ./collisions { is_jugglable }
 import ./notation { Height }
-import ./pattern { Pattern }
-import ./transition { Transition }
+import ./pattern { Pattern, is_stretch, loop_is_jugglable }
+import ./transition { Transition, is_shortest }
 
 // One pattern, another, and the first again. The parts are thrown in the order they're listed.
 pub data Routine {
@@ -43,22 +47,66 @@ NoRoutine is Shown {
 // Plans a routine from one pattern into another and back, with the fewest extra throws each way and
 // no throw above `limit`.
 export fn plan_routine(first: Pattern, second: Pattern, limit: Int) -> Routine fails NoRoutine {
+  // She gets a routine unless there's a true reason why not.
+  claim fails
+    == (first.balls() != second.balls()
+      or first.heights.any(height => height > limit)
+      or second.heights.any(height => height > limit))
+  claim if first.balls() != second.balls() {
+    fails :different_balls(a, b) and a == first.balls() and b == second.balls()
+  }
+
+  claim if fails :too_high(which, height, allowed) {
+    height > limit
+      and allowed == limit
+      and (if which == :first { first.heights.has(height) } else { second.heights.has(height) })
+  }
+
+  // It can be juggled, within her limit.
+  claim if succeeds { is_jugglable(result.throws()) }
+  claim if succeeds {
+    every height in result.throws() { height <= limit }
+  }
+
+  // Neither transition could be shorter, and patterns that share a state get no extra throws.
+  claim if succeeds {
+    is_shortest(first, result.way_in, second) and is_shortest(second, result.way_out, first)
+  }
+
+  claim if succeeds and first.states.any(state => second.states.has(state)) {
+    result.way_in.throws.is_empty() and result.way_out.throws.is_empty()
+  }
+
+  // The rest of it is her two patterns.
+  claim if succeeds {
+    is_stretch(first, 0, result.opening, result.way_in.exit)
+      and is_stretch(second, result.way_in.entry, result.middle, result.way_out.exit)
+      and is_stretch(first, result.way_out.entry, result.closing, 0)
+  }
+
   if first.balls() != second.balls() { fail :different_balls(first.balls(), second.balls()) }
   if first.highest_throw() > limit { fail :too_high(:first, first.highest_throw(), limit) }
   if second.highest_throw() > limit { fail :too_high(:second, second.highest_throw(), limit) }
 
   way_in = transition.shortest(first, second)
   way_out = transition.shortest(second, first)
-  Routine {
+  routine = Routine {
     opening: first.stretch(0, way_in.exit),
     way_in,
     middle: second.stretch(way_in.entry, way_out.exit),
     way_out,
     closing: first.stretch(way_out.entry, 0),
   }
+
+  proof parts_form_a_loop(first.states[0], routine)
+  proof connected_need_no_throws(first, routine.way_in, second)
+  proof connected_need_no_throws(second, routine.way_out, first)
+  routine
 }
 
 // Every throw of the routine. It ends as it began, so it's a pattern too, and can be repeated.
 export fn Routine.throws(self) -> List<Height> {
+  claim result == @opening + @way_in.throws + @middle + @way_out.throws + @closing
+
   @opening + @way_in.throws + @middle + @way_out.throws + @closing
 }

@@ -1,4 +1,4 @@
-// Why a pattern without collisions goes round a cycle of states.
+// Why a pattern without collisions goes round a cycle of states, and the other way about.
 
 part of pattern
 
@@ -126,4 +126,92 @@ proof fn states_form_a_cycle(throws: [Height], states: [Catches]) {
 
     same_catches(after_throw(states[at], throws[at]), states[next])
   }
+}
+
+proof fn next_place(beat: Int, period: Int) {
+  require period > 0
+  claim place(beat + 1, period)
+    == if place(beat, period) + 1 < period { place(beat, period) + 1 } else { 0 }
+
+  place_repeats(place(beat, period) + 1, rounds_before(beat, period), period)
+}
+
+spec fn state_on(states: [Catches], beat: Int) -> Catches {
+  states.get(place(beat, states.size)) else 0
+}
+
+proof fn cycle_goes_on(throws: [Height], states: [Catches], beat: Int) {
+  require throws.size > 0, is_cycle(throws, states)
+  claim can_throw(state_on(states, beat), throw_on(throws, beat))
+  claim state_on(states, beat + 1) == after_throw(state_on(states, beat), throw_on(throws, beat))
+
+  next_place(beat, throws.size)
+}
+
+// A ball's bit stays set from its throw to its catch.
+proof fn ball_stays_due(throws: [Height], states: [Catches], thrown: Int, elapsed: Int) {
+  require throws.size > 0, is_cycle(throws, states), 0 < elapsed <= throw_on(throws, thrown)
+  decreases elapsed
+  claim is_due(state_on(states, thrown + elapsed), throw_on(throws, thrown) - elapsed)
+
+  cycle_goes_on(throws, states, thrown + elapsed - 1)
+  if elapsed > 1 { ball_stays_due(throws, states, thrown, elapsed - 1) }
+}
+
+proof fn land_apart(throws: [Height], states: [Catches], earlier: Int, later: Int) {
+  require throws.size > 0, is_cycle(throws, states), earlier < later
+  claim earlier + throw_on(throws, earlier) != later + throw_on(throws, later)
+
+  cycle_goes_on(throws, states, later)
+  if later <= earlier + throw_on(throws, earlier) {
+    ball_stays_due(throws, states, earlier, later - earlier)
+  }
+}
+
+proof fn cycle_is_jugglable(throws: [Height], states: [Catches]) {
+  require is_cycle(throws, states)
+  claim is_jugglable(throws)
+
+  prove every i in 0..throws.size {
+    every j in 0..i { landing(throws, i) != landing(throws, j) }
+  } by {
+    landings_differ(throws, states, i, j)
+  }
+}
+
+// If they were the same, throw j of some round would land on the very beat that throw i does.
+proof fn landings_differ(throws: [Height], states: [Catches], i: Int, j: Int) {
+  require is_cycle(throws, states), 0 <= j < i < throws.size
+  claim landing(throws, i) != landing(throws, j)
+
+  spec rounds =
+    rounds_before(i + throws[i], throws.size) - rounds_before(j + throws[j], throws.size)
+  spec other = j + rounds * throws.size
+  place_repeats(j, rounds, throws.size)
+  prove place(i, throws.size) == i and place(j, throws.size) == j
+  if i < other { land_apart(throws, states, i, other) }
+  if other < i { land_apart(throws, states, other, i) }
+}
+
+proof fn each_throw_is_made(start: Catches, throws: [Height]) {
+  require after_throws(start, throws) is not none
+  claim every at in 0..throws.size {
+    after_throws(start, throws[..at]) is some(state)
+      and can_throw(state, throws[at])
+      and after_throws(start, throws[..at + 1]) == after_throw(state, throws[at])
+  }
+
+  if throws.size > 0 { each_throw_is_made(start, throws[..throws.size - 1]) }
+}
+
+// Throws that bring the bits back to where they began have no collisions.
+pub proof fn loop_is_jugglable(start: Catches, throws: [Height]) {
+  require after_throws(start, throws) == start
+  claim is_jugglable(throws)
+
+  each_throw_is_made(start, throws)
+  cycle_is_jugglable(
+    throws,
+    range_list(0, throws.size).map(at => after_throws(start, throws[..at]) else 0),
+  )
 }

@@ -1,0 +1,53 @@
+// Why the parts of a routine can be juggled one after another.
+
+part of siteswap
+
+proof fn one_after_another(start: Catches, earlier: [Height], later: [Height]) {
+  claim after_throws(start, earlier + later)
+    == if after_throws(start, earlier) is some(between) {
+      after_throws(between, later)
+    } else {
+      none
+    }
+
+  if later.size > 0 {
+    one_after_another(start, earlier, later[..later.size - 1])
+    prove (earlier + later)[..earlier.size + later.size - 1] == earlier + later[..later.size - 1]
+  }
+}
+
+proof fn parts_form_a_loop(start: Catches, routine: Routine) {
+  require after_throws(start, routine.opening) is some(a)
+    and after_throws(a, routine.way_in.throws) is some(b)
+    and after_throws(b, routine.middle) is some(c)
+    and after_throws(c, routine.way_out.throws) is some(d)
+    and after_throws(d, routine.closing) == start
+  claim is_jugglable(
+    routine.opening
+      + routine.way_in.throws
+      + routine.middle
+      + routine.way_out.throws
+      + routine.closing
+  )
+
+  spec to_entry = routine.opening + routine.way_in.throws
+  spec to_exit = to_entry + routine.middle
+  spec to_return = to_exit + routine.way_out.throws
+  one_after_another(start, routine.opening, routine.way_in.throws)
+  one_after_another(start, to_entry, routine.middle)
+  one_after_another(start, to_exit, routine.way_out.throws)
+  one_after_another(start, to_return, routine.closing)
+  loop_is_jugglable(start, to_return + routine.closing)
+}
+
+proof fn connected_need_no_throws(from: Pattern, way: Transition, to: Pattern) {
+  require is_shortest(from, way, to)
+  claim every exit, start in from.states {
+    every entry, goal in to.states {
+      if start == goal { way.throws.is_empty() }
+    }
+  } by {
+    spec direct = Transition { exit, throws: [], entry }
+    prove transition.joins(from, direct.exit, direct.throws, to, direct.entry)
+  }
+}
