@@ -1,6 +1,6 @@
 // A pattern that's known to be possible, with its upcoming catches on each beat.
 
-part proofs/pattern
+part proofs/pattern, proofs/average
 
 import ./catches { Catches, after_throw, after_throws, ball_count, can_throw, is_cycle, is_due }
 import ./collisions { Collision, are_all_collisions, is_jugglable, landing }
@@ -30,6 +30,8 @@ Pattern is Shown {
 
 // Reads and checks a pattern such as "531". The letters a to z are the throws 10 to 35.
 export fn Pattern.parse(text: Str) -> Pattern fails NotationError | Unjugglable {
+  claim never panics
+  claim terminates
   claim if notation.read_throws(text) returns throws {
     if is_jugglable(throws) {
       succeeds and result.heights == throws
@@ -59,6 +61,11 @@ export fn Pattern.throws(self) -> List<Height> { @heights }
 
 export fn Pattern.balls(self) -> Size {
   claim every state in @states { ball_count(state) == result }
+
+  // The count of bits agrees with the juggler's rule, that it's the average of the throws.
+  claim result * @heights.size == @heights.sum()
+
+  proof heights_add_up(self, @heights.size)
 
   ball_count(@states[0])
 }
@@ -90,6 +97,10 @@ pub fn Pattern.stretch(self, start: Size, end: Size) -> List<Height> {
   least = max(@heights.size, Int(@highest_throw()))
   var throws = List<Height>(), at = start
   while throws.size < least or at != end {
+    decreases (
+      max(least - throws.size, 0),
+      if at <= end { end - at } else { end + @heights.size - at },
+    )
     invariant at == (start + throws.size) % @heights.size
     invariant every k in 0..throws.size { throws[k] == @heights[(start + k) % @heights.size] }
     invariant after_throws(@states[start], throws) == @states[at]

@@ -48,6 +48,8 @@ NoRoutine is Shown {
 // no throw above `limit`.
 export fn plan_routine(first: Pattern, second: Pattern, limit: Int) -> Routine fails NoRoutine {
   // She gets a routine unless there's a true reason why not.
+  claim never panics
+  claim terminates
   claim fails
     == (first.balls() != second.balls()
       or first.heights.any(height => height > limit)

@@ -40,6 +40,8 @@ pub spec fn is_shortest(from: Pattern, way: Transition, to: Pattern) -> Bool {
 // Ties go to the earliest exit, and then to the earliest entry.
 pub fn shortest(from: Pattern, to: Pattern) -> Transition {
   proved require from.balls() == to.balls()
+  claim never panics
+  claim terminates
   claim is_shortest(from, result, to)
   claim every height in result.throws { height <= max(from.highest_throw(), to.highest_throw()) }
 
