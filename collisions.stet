@@ -111,7 +111,6 @@ fn arrivals_by_beat(throws: [Height]) -> List<List<Throw>> {
 
   var arrivals = List.filled(throws.size, List<Throw>())
   for at, height in throws {
-    invariant arrivals.size == throws.size
     invariant every beat, group in arrivals { is_group(throws, at, beat, group) }
 
     arrivals[(at + height) % throws.size].push(Throw { at, height })

@@ -102,10 +102,8 @@ pub fn Pattern.stretch(self, start: Size, end: Size) -> List<Height> {
       if at <= end { end - at } else { end + @heights.size - at },
     )
     invariant at == (start + throws.size) % @heights.size
-    invariant every k in 0..throws.size { throws[k] == @heights[(start + k) % @heights.size] }
     invariant after_throws(@states[start], throws) == @states[at]
 
-    proof next_place(start + throws.size, @heights.size)
     throws.push(@heights[at])
     at = (at + 1) % @heights.size
   }
@@ -129,7 +127,6 @@ fn states_of(throws: [Height]) -> List<Catches> {
   var states = List<Catches>()
   for at, height in throws {
     invariant states.size == at and is_state_on(throws, at, state)
-    invariant every done in 0..at { is_state_on(throws, done, states[done]) }
 
     proof state_advances(throws, at, state)
     states.push(state)

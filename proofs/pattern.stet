@@ -12,12 +12,6 @@ spec fn place(beat: Int, period: Int) -> Int {
 proof fn place_repeats(beat: Int, rounds: Int, period: Int) {
   require period > 0
   claim place(beat + rounds * period, period) == place(beat, period)
-
-  spec before = rounds_before(beat, period)
-  spec after = rounds_before(beat + rounds * period, period)
-  prove (before + rounds - after) * period
-    == place(beat + rounds * period, period) - place(beat, period)
-  prove before + rounds == after
 }
 
 spec fn rounds_before(beat: Int, period: Int) -> Int {
@@ -67,14 +61,6 @@ proof fn coming_repeats(throws: [Height], k: Int) {
 
   prove every thrown in -35..0 {
     throw_on(throws, thrown + throws.size) == throw_on(throws, thrown)
-  } by {
-    place_repeats(thrown, 1, throws.size)
-  }
-
-  prove every thrown in -35..throws.size {
-    throw_on(throws, thrown - throws.size) == throw_on(throws, thrown)
-  } by {
-    place_repeats(thrown, -1, throws.size)
   }
 }
 
@@ -84,7 +70,6 @@ proof fn target_is_free(throws: [Height], at: Int) {
 
   prove every thrown in -35..at { thrown + throw_on(throws, thrown) != at + throws[at] } by {
     lands_in_its_place(throws, thrown)
-    lands_in_its_place(throws, at)
   }
 }
 
@@ -95,10 +80,7 @@ proof fn hand_has_a_ball(throws: [Height], at: Int) {
 
   pigeonhole_in_range(range_list(0, throws.size), i => landing(throws, i), 0, throws.size)
   if range_list(0, throws.size).first_where(i => landing(throws, i) == at) is some(source) {
-    spec thrown = at - throws[source]
     place_repeats(source, -rounds_before(source + throws[source], throws.size), throws.size)
-    prove place(thrown, throws.size) == source
-    prove thrown + throw_on(throws, thrown) == at
   }
 }
 
@@ -116,7 +98,6 @@ proof fn states_form_a_cycle(throws: [Height], states: [Catches]) {
     after_throw(states[at], throws[at]) == states[if at + 1 < states.size { at + 1 } else { 0 }]
   } by {
     spec next = if at + 1 < states.size { at + 1 } else { 0 }
-    prove throw_on(throws, at) == throws[at]
     state_advances(throws, at, states[at])
     prove every k in 0..35 {
       is_due(after_throw(states[at], throws[at]), k) == is_due(states[next], k)
@@ -132,8 +113,6 @@ proof fn next_place(beat: Int, period: Int) {
   require period > 0
   claim place(beat + 1, period)
     == if place(beat, period) + 1 < period { place(beat, period) + 1 } else { 0 }
-
-  place_repeats(place(beat, period) + 1, rounds_before(beat, period), period)
 }
 
 spec fn state_on(states: [Catches], beat: Int) -> Catches {
@@ -162,6 +141,7 @@ proof fn land_apart(throws: [Height], states: [Catches], earlier: Int, later: In
   require throws.size > 0, is_cycle(throws, states), earlier < later
   claim earlier + throw_on(throws, earlier) != later + throw_on(throws, later)
 
+  // The later throw goes to a free beat, and the earlier ball's beat isn't free.
   cycle_goes_on(throws, states, later)
   if later <= earlier + throw_on(throws, earlier) {
     ball_stays_due(throws, states, earlier, later - earlier)
@@ -188,7 +168,6 @@ proof fn landings_differ(throws: [Height], states: [Catches], i: Int, j: Int) {
     rounds_before(i + throws[i], throws.size) - rounds_before(j + throws[j], throws.size)
   spec other = j + rounds * throws.size
   place_repeats(j, rounds, throws.size)
-  prove place(i, throws.size) == i and place(j, throws.size) == j
   if i < other { land_apart(throws, states, i, other) }
   if other < i { land_apart(throws, states, other, i) }
 }

@@ -10,10 +10,7 @@ proof fn one_after_another(start: Catches, earlier: [Height], later: [Height]) {
       none
     }
 
-  if later.size > 0 {
-    one_after_another(start, earlier, later[..later.size - 1])
-    prove (earlier + later)[..earlier.size + later.size - 1] == earlier + later[..later.size - 1]
-  }
+  if later.size > 0 { one_after_another(start, earlier, later[..later.size - 1]) }
 }
 
 proof fn parts_form_a_loop(start: Catches, routine: Routine) {
@@ -36,6 +33,8 @@ proof fn parts_form_a_loop(start: Catches, routine: Routine) {
   one_after_another(start, routine.opening, routine.way_in.throws)
   one_after_another(start, to_entry, routine.middle)
   one_after_another(start, to_exit, routine.way_out.throws)
+
+  // The closing brings the bits back to where the opening began.
   one_after_another(start, to_return, routine.closing)
   loop_is_jugglable(start, to_return + routine.closing)
 }

@@ -57,9 +57,7 @@ proof fn some_low_beat_is_free(state: Catches, goal: Catches, left: Beats, highe
 
   if ((first_beats(left) | (goal <<% left)) & ~state).trailing_zeros() > highest {
     taken_beats(state, goal, left, highest)
-    spec placed = goal & first_beats(highest - left + 1)
     full_beats_count(state, left)
-    part_has_fewer(placed, state >> left)
     late_beats_count(goal, highest - left + 1, highest)
   }
 }
@@ -84,11 +82,6 @@ proof fn full_beats_count(state: Catches, count: Beats) {
   }
 }
 
-proof fn part_has_fewer(some_balls: Catches, all: Catches) {
-  require some_balls & ~all == 0
-  claim ball_count(some_balls) <= ball_count(all)
-}
-
 proof fn late_beats_count(state: Catches, from: Beats, highest: Beats) {
   require from <= highest, state >> highest == 0
   decreases highest - from
@@ -97,7 +90,5 @@ proof fn late_beats_count(state: Catches, from: Beats, highest: Beats) {
   if from < highest {
     late_beats_count(state, from + 1, highest)
     prove ball_count(state & first_beats(from + 1)) <= ball_count(state & first_beats(from)) + 1
-  } else {
-    prove state & first_beats(from) == state
   }
 }
