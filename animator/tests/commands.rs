@@ -183,3 +183,15 @@ fn saves_at_the_same_time_lose_nothing() {
     let listed = run_in(folder, &["list"]);
     assert!((1..=9).any(|n| listed == printed(&format!("{own}@shared {n}\n"))));
 }
+
+#[test]
+fn joins_patterns_of_thousands_of_throws() {
+    let (first, second) = ("z000000".repeat(700), "5".repeat(5000));
+    let (code, text, _) = run(&["routine", &first, &second, "z"]);
+    assert_eq!(code, 0);
+    let rows = text.lines().filter_map(|line| line.strip_prefix("throw"));
+    let throws = rows.collect::<String>();
+    assert!(run(&["check", &throws])
+        .1
+        .ends_with(": 5 balls, highest throw 35\n"));
+}
