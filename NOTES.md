@@ -17,3 +17,22 @@
 6. I always get a routine, unless the ball counts differ or a pattern is above my limit. Then I'm
    told which.
 7. Saving a pattern never loses my others.
+
+## Other rules
+- Spaces in a pattern are ignored, so "1 1" is two 1s, and eleven is b. Capitals mean the same as
+  small letters.
+- A 0 is an empty hand. A ball that would land on one is reported as a collision with that 0.
+- The library's fields count beats from 0. Messages and the animator count them from 1.
+- Among the shortest transitions, the earliest exit wins, and then the earliest entry. Each throw is
+  then as low as it can be. The way out is chosen without regard to the way in.
+- A transition never needs a throw above both patterns' own, so a higher limit changes nothing.
+- Different ball counts are reported before a pattern that's too high, and the first pattern before
+  the second.
+- A routine starts on the first pattern's first throw, and ends with a round of it. Each of its three
+  stretches of pattern lasts at least as many beats as that pattern's highest throw, so that every
+  ball is thrown.
+- The animator takes the highest throw as a number or as a throw's letter.
+- It keeps each saved pattern in a file in saved-patterns/, in the folder where it's run. A name is @
+  and then small letters, digits or hyphens. Saving under a name that's in use replaces that pattern,
+  and one that can't be juggled isn't saved.
+- It exits with 1 when it refuses something, and with 2 for a command that it doesn't know.

@@ -1,4 +1,78 @@
 # siteswap
 
 A library for a Rust juggling animator. It checks siteswap patterns, and finds the fewest throws
-that lead from one into another and back.
+that lead from one into another and back. animator/ is a small caller, which keeps saved patterns
+and draws routines as text.
+
+A pattern has one throw for each beat: 0 to 9, and then a to z for 10 to 35.
+
+## Try it
+
+    stet release siteswap.stet --lib rust -o dist/rust
+    cargo build --release --manifest-path animator/Cargo.toml
+    PATH="$PWD/animator/target/release:$PATH"
+
+From the cascade into the shower and back, with nothing above a 5. A `+` marks an extra throw.
+
+    $ animator save @shower 51
+    saved 51 as @shower
+    $ animator list
+    @shower 51
+    $ animator routine 3 @shower 5
+    A is 3, and B is 51.
+    Way in:  throw 4 (leave A before its beat 1, enter B at its beat 1)
+    Way out: throw 2 (leave B before its beat 1, enter A at its beat 1)
+
+    pattern A A A + B B B B B B + A A A
+    hand    R L R L R L R L R L R L R L
+    throw   3 3 3 4 5 1 5 1 5 1 2 3 3 3
+    ball 1  3-----4-------1-5---------3-
+    ball 2    3-----5---------1-2---3---
+    ball 3      3-----1-5---------3-----
+    $ animator check 532
+    532 can't be juggled
+     ^^ the 3 on beat 2 and the 2 on beat 3 would land together
+    $ animator routine 3 71 9
+    the first pattern uses 3 balls and the second uses 4, and no throw can add a ball or take one away
+
+## Call it from Rust
+
+Add `stet_siteswap = { path = "dist/rust" }` to your dependencies.
+
+```rust
+use stet_siteswap::{plan_routine, write_throws, Pattern};
+
+fn main() -> Result<(), Box<dyn std::error::Error>> {
+    let routine = plan_routine(&Pattern::parse("3")?, &Pattern::parse("51")?, 5)?;
+    assert_eq!(routine.way_in.throws, [4]);
+    assert_eq!(routine.way_out.throws, [2]);
+    println!("{}", write_throws(&routine.throws()?)?); // 33345151512333
+    Ok(())
+}
+```
+
+`Pattern::parse` fails with a `NotationError`, or an `Unjugglable` that lists the collisions.
+`plan_routine` fails with a `NoRoutine`. Each has its details as fields, and prints as a sentence.
+
+Planning takes time in proportion to the two patterns' lengths multiplied together: about 10 ms for
+1,000 throws each, and a second for 10,000.
+
+## What's proved
+
+For patterns of any length:
+- No two balls in a routine land on the same beat, even if it's repeated, and no throw is above the
+  limit.
+- No shorter run of throws leads in or out, from any beat of one pattern to any beat of the other.
+  Patterns that ever have the same upcoming catches get no extra throws.
+- The rest of a routine is the two patterns' own throws, in order, for a whole round at least.
+- Once its throws are read, a pattern is refused exactly when two of them land together. Every such
+  group is reported, and nothing else is.
+- A routine is refused exactly when the ball counts differ or a pattern is above the limit, and the
+  reason that's given is true. A pattern's ball count is the average of its throws.
+- Checking and planning always finish, and never panic.
+
+## What's only tested
+
+Reading and writing the notation, the wording of messages, how ties are broken, how many rounds a
+routine has, and all of the animator, including its diagrams and saved patterns. The tests also
+compare the library with a slow model that moves real balls and tries every throw.
