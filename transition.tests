@@ -1,6 +1,13 @@
 import ./model { numbers }
 
-fn between(from: Str, to: Str) -> Transition { shortest(Pattern.parse(from), Pattern.parse(to)) }
+type DifferentBalls {}
+
+// Like `plan_routine`, this refuses different ball counts, which `shortest` must never be given.
+fn between(from: Str, to: Str) -> Transition {
+  (first, second) = (Pattern.parse(from), Pattern.parse(to))
+  if first.balls() != second.balls() { fail DifferentBalls {} }
+  shortest(first, second)
+}
 
 fn pattern_of(throws: [Int]) -> Pattern { Pattern.of(throws.map(height => Height(height))) }
 
