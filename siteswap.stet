@@ -58,6 +58,7 @@ export fn plan_routine(first: Pattern, second: Pattern, limit: Int) -> Routine f
     fails :different_balls(a, b) and a == first.balls() and b == second.balls()
   }
 
+  claim if fails :different_balls(_, _) { first.balls() != second.balls() }
   claim if fails :too_high(which, height, allowed) {
     height > limit
       and allowed == limit
