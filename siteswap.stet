@@ -59,10 +59,13 @@ export fn plan_routine(first: Pattern, second: Pattern, limit: Int) -> Routine f
   }
 
   claim if fails :different_balls(_, _) { first.balls() != second.balls() }
+
+  // She's told of the first pattern that's too high, and the least limit that would allow it.
   claim if fails :too_high(which, height, allowed) {
     height > limit
       and allowed == limit
-      and (if which == :first { first.heights.has(height) } else { second.heights.has(height) })
+      and (which == :first) == first.heights.any(own => own > limit)
+      and height == (if which == :first { first.heights.max() } else { second.heights.max() })
   }
 
   // It can be juggled, within her limit.

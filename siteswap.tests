@@ -41,6 +41,17 @@ test "a pattern above the limit is named" {
     == "the second pattern has a throw of 11, which is above your limit of 9"
 }
 
+test "a refusal gives the pattern's highest throw, wherever that comes" {
+  high = each("56400", "64005", "40056")
+  expect plan(high, "3", limit: 3) fails :too_high(:first, 6, 3)
+  expect plan("3", high, limit: 3) fails :too_high(:second, 6, 3)
+}
+
+test "if both patterns are too high, the first is named" {
+  expect plan("441", "51", limit: 3) fails :too_high(:first, 4, 3)
+  expect plan("51", "441", limit: 3) fails :too_high(:first, 5, 3)
+}
+
 test "a higher limit changes nothing" {
   expect plan("5", "91", limit: each(10, 36, Int.max_value())) == plan("5", "91", limit: 9)
 }
