@@ -21,11 +21,43 @@ NotationError is Shown {
   }
 }
 
+// The throw that a character stands for, or -1 if it isn't one.
+pub spec fn height_of(character: Char) -> Int {
+  match character {
+    '0'..='9' => Int(character) - Int('0')
+    'a'..='z' => Int(character) - Int('a') + 10
+    'A'..='Z' => Int(character) - Int('A') + 10
+    else => -1
+  }
+}
+
+pub spec fn is_stray(character: Char) -> Bool {
+  height_of(character) < 0 and not character.is_space()
+}
+
+// Leaving out the spaces, each character stands for one of the throws, in order.
+pub spec fn spells(characters: [Char], throws: [Height]) -> Bool {
+  throws.map(height => Int(height)) == characters
+    .filter(character => not character.is_space())
+    .map(character => height_of(character))
+}
+
 pub fn read_throws(text: Str) -> List<Height> fails NotationError {
-  claim if succeeds { result.size > 0 }
+  spec typed = text.char_list()
+  claim if typed.find_where(character => is_stray(character)) is some(first) {
+    fails :not_a_throw(at, character) and at == first and character == typed[first]
+  } else if typed.all(character => character.is_space()) {
+    fails :no_throws
+  } else {
+    succeeds and result.size > 0 and spells(typed, result)
+  }
 
   var throws = List<Height>()
   for at, character in text.char_list() {
+    invariant spells(typed[..at], throws)
+    invariant every done in 0..at { not is_stray(typed[done]) }
+    invariant throws.is_empty() == every done in 0..at { typed[done].is_space() }
+
     if character.is_space() { continue }
     height = character.to_digit(36) else fail :not_a_throw(at, character)
     throws.push(Height(height))
@@ -37,7 +69,22 @@ pub fn read_throws(text: Str) -> List<Height> fails NotationError {
 
 // Writes throws in siteswap notation, such as "b1" for 11 and 1.
 export fn write_throws(throws: [Height]) -> Text {
+  claim never panics
+  claim spells(result.char_list(), throws)
+
+  // Each throw is one byte, so a caller can point to it by its beat.
+  claim result.size == throws.size
+  claim every at, height in throws {
+    result[at] == if height < 10 { '0' + height } else { 'a' + height - 10 }
+  }
+
   var text = ""
   for height in throws { text.add(Int(height).to_radix(36)) }
   text
+}
+
+// A saved pattern is kept as its text, so that has to give the same throws again.
+pub proof fn written_throws_read_back(throws: [Height]) {
+  require throws.size > 0
+  claim read_throws(write_throws(throws)) == throws
 }
