@@ -58,11 +58,15 @@ spec fn is_group(throws: [Height], count: Int, beat: Int, group: [Throw]) -> Boo
     })
 }
 
-// Each collision that's listed is real and has all of its throws, and none is left out.
+// Each collision that's listed is real and has all of its throws. They're in the order of their
+// beats, so none is listed twice, and none is left out.
 pub spec fn are_all_collisions(throws: [Height], found: [Collision]) -> Bool {
   (every collision in found {
     collision.throws.size > 1 and is_group(throws, throws.size, collision.beat, collision.throws)
   })
+    and (every i in 0..found.size {
+      every j in 0..i { found[j].beat < found[i].beat }
+    })
     and (every i in 0..throws.size {
       every j in 0..i {
         if landing(throws, i) == landing(throws, j) {
@@ -81,6 +85,11 @@ pub fn find(throws: [Height]) -> List<Collision> {
   for beat, together in arrivals {
     invariant every collision in found {
       collision.throws.size > 1 and is_group(throws, throws.size, collision.beat, collision.throws)
+    }
+
+    invariant every collision in found { collision.beat < beat }
+    invariant every i in 0..found.size {
+      every j in 0..i { found[j].beat < found[i].beat }
     }
 
     invariant every done in 0..beat {

@@ -4,7 +4,7 @@ part proofs/pattern, proofs/average
 
 import ./catches { Catches, after_throw, after_throws, ball_count, can_throw, is_cycle, is_due }
 import ./collisions { Collision, are_all_collisions, is_jugglable, landing }
-import ./notation { Height, NotationError }
+import ./notation { Height, NotationError, spells }
 
 // A siteswap pattern that can be juggled.
 pub type Pattern {
@@ -32,11 +32,21 @@ Pattern is Shown {
 export fn Pattern.parse(text: Str) -> Pattern fails NotationError | Unjugglable {
   claim never panics
   claim terminates
-  claim if notation.read_throws(text) returns throws {
-    if is_jugglable(throws) {
-      succeeds and result.heights == throws
+
+  // A text that isn't siteswap is refused for the reader's own reason.
+  claim if notation.read_throws(text) fails problem {
+    fails NotationError(given) and given == problem
+  }
+
+  // Otherwise the pattern, or the refusal, has just the throws that she typed.
+  claim if succeeds { spells(text.char_list(), result.throws()) }
+  claim if notation.read_throws(text) returns typed {
+    if is_jugglable(typed) {
+      succeeds and result.heights == typed
     } else {
-      fails Unjugglable { collisions: found, .. } and are_all_collisions(throws, found)
+      fails Unjugglable { throws: shown, collisions: found }
+        and shown == typed
+        and are_all_collisions(typed, found)
     }
   }
 
@@ -48,7 +58,9 @@ pub fn Pattern.of(throws: [Height]) -> Pattern fails Unjugglable {
   claim if is_jugglable(throws) {
     succeeds and result.heights == throws
   } else {
-    fails Unjugglable { collisions: found, .. } and are_all_collisions(throws, found)
+    fails Unjugglable { throws: shown, collisions: found }
+      and shown == throws
+      and are_all_collisions(throws, found)
   }
 
   found = collisions.find(throws)
@@ -57,7 +69,11 @@ pub fn Pattern.of(throws: [Height]) -> Pattern fails Unjugglable {
 }
 
 // One round of the pattern, as it was written.
-export fn Pattern.throws(self) -> List<Height> { @heights }
+export fn Pattern.throws(self) -> List<Height> {
+  claim result == @heights
+
+  @heights
+}
 
 export fn Pattern.balls(self) -> Size {
   claim every state in @states { ball_count(state) == result }

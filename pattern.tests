@@ -23,6 +23,12 @@ test "a pattern that can't be juggled says why" {
   expect false
 }
 
+test "a pattern and a refusal both have the throws as they were typed" {
+  expect Pattern.parse(" 1 B").throws() == [1, 11]
+  expect Pattern.parse("3 3").throws() == [3, 3]
+  expect Pattern.parse("5 1 0") fails Unjugglable { throws, .. } and throws == [5, 1, 0]
+}
+
 fn expect_as_in_model(throws: [Int]) {
   pattern = Pattern.of(throws.map(height => Height(height))) catch _ {
     expect not model.can_juggle(throws)
