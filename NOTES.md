@@ -23,8 +23,9 @@
   small letters.
 - A 0 is an empty hand. A ball that would land on one is reported as a collision with that 0.
 - The library's fields count beats from 0. Messages and the animator count them from 1.
-- Among the shortest transitions, the earliest exit wins, and then the earliest entry. Each throw is
-  then as low as it can be. The way out is chosen without regard to the way in.
+- Among the shortest transitions, the earliest exit wins, and then the earliest entry. Then the first
+  throw is as low as it can be, then the second, and so on. The way out is chosen without regard to
+  the way in.
 - A transition never needs a throw above both patterns' own, so a higher limit changes nothing.
 - Different ball counts are reported before a pattern that's too high, and the first pattern before
   the second.

@@ -8,7 +8,7 @@ import ./catches { Catches, after_throws }
 import ./collisions { is_jugglable }
 import ./notation { Height }
 import ./pattern { Pattern, is_stretch, loop_is_jugglable }
-import ./transition { Transition, is_shortest }
+import ./transition { Transition, is_shortest, wins_ties }
 
 // One pattern, another, and the first again. The parts are thrown in the order they're listed.
 pub data Routine {
@@ -81,6 +81,11 @@ export fn plan_routine(first: Pattern, second: Pattern, limit: Int) -> Routine f
 
   claim if succeeds and first.states.any(state => second.states.has(state)) {
     result.way_in.throws.is_empty() and result.way_out.throws.is_empty()
+  }
+
+  // Only one transition wins every tie, so neither depends on the limit or on the other.
+  claim if succeeds {
+    wins_ties(first, result.way_in, second) and wins_ties(second, result.way_out, first)
   }
 
   // The rest of it is her two patterns.

@@ -4,7 +4,7 @@
 // within that many beats have been thrown again, and can be anywhere. The rest haven't moved. So a
 // goal can be reached in that many throws exactly when it has a place for each of the rest.
 
-part proofs/transition
+part proofs/transition, proofs/ties
 
 import ./catches { Beats, Catches, after_throw, after_throws, ball_count, can_throw }
 import ./notation { Height }
@@ -37,12 +37,36 @@ pub spec fn is_shortest(from: Pattern, way: Transition, to: Pattern) -> Bool {
   }
 }
 
-// Ties go to the earliest exit, and then to the earliest entry.
+// Where the two first differ, `throws` has the lower throw.
+pub spec fn is_lower_first(throws: [Height], other: [Height]) -> Bool {
+  every at in 0..min(throws.size, other.size) {
+    if throws[..at] == other[..at] { throws[at] <= other[at] }
+  }
+}
+
+// Among the ways of its length, this has the earliest exit, then the earliest entry, and then the
+// lowest throw on each beat in turn.
+pub spec fn wins_ties(from: Pattern, way: Transition, to: Pattern) -> Bool {
+  every other: Transition {
+    if joins(from, other.exit, other.throws, to, other.entry)
+        and other.throws.size == way.throws.size {
+      if way.exit != other.exit {
+        way.exit < other.exit
+      } else if way.entry != other.entry {
+        way.entry < other.entry
+      } else {
+        is_lower_first(way.throws, other.throws)
+      }
+    }
+  }
+}
+
 pub fn shortest(from: Pattern, to: Pattern) -> Transition {
   proved require from.balls() == to.balls()
   claim never panics
   claim terminates
   claim is_shortest(from, result, to)
+  claim wins_ties(from, result, to)
   claim every height in result.throws { height <= max(from.highest_throw(), to.highest_throw()) }
 
   spec highest = max(from.highest_throw(), to.highest_throw())
@@ -59,7 +83,9 @@ pub fn shortest(from: Pattern, to: Pattern) -> Transition {
           proof needs_at_least(from, to, count)
           proof lands_within(from, exit, highest)
           proof lands_within(to, entry, highest)
-          return Transition { exit, throws: bridge(start, goal, count), entry }
+          way = Transition { exit, throws: bridge(start, goal, count), entry }
+          proof first_found_wins(from, way, to)
+          return way
         }
       }
     }
@@ -76,6 +102,7 @@ fn bridge(start: Catches, goal: Catches, count: Beats) -> List<Height> {
   proved require ball_count(start) == ball_count(goal) and can_reach(start, goal, count)
   claim result.size == count and after_throws(start, result) == goal
   claim every height in result { height <= (start | goal).bit_width() }
+  claim stays_lowest(start, result, goal, count)
 
   var throws = List<Height>(), state = start
   for done in 0..count {
@@ -83,6 +110,7 @@ fn bridge(start: Catches, goal: Catches, count: Beats) -> List<Height> {
     invariant ball_count(state) == ball_count(goal) and can_reach(state, goal, count - done)
     invariant (state | goal).bit_width() <= (start | goal).bit_width()
     invariant every height in throws { height <= (start | goal).bit_width() }
+    invariant stays_lowest(start, throws, goal, count)
 
     height = lowest_useful_throw(state, goal, count - done)
     throws.push(height)
@@ -99,6 +127,7 @@ fn lowest_useful_throw(state: Catches, goal: Catches, throws_left: Beats) -> Hei
   proved require ball_count(state) == ball_count(goal) and can_reach(state, goal, throws_left)
   claim can_throw(state, result) and can_reach(after_throw(state, result), goal, throws_left - 1)
   claim result <= (state | goal).bit_width()
+  claim nothing_lower_will_do(state, result, goal, throws_left)
 
   useful = ((u64(1) << throws_left) - 1) | (goal <<% throws_left)
   proof some_low_beat_is_free(state, goal, throws_left, (state | goal).bit_width())
