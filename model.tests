@@ -1,5 +1,7 @@
 // A slow juggler who moves real balls from beat to beat. It shares no code with the library.
 
+import random
+
 // The beats on which the balls that are in the air will land, counted from now and in order.
 pub type Air = List<Int>
 
@@ -50,18 +52,31 @@ pub fn all_throws(longest: Int, highest: Int) -> List<List<Int>> {
   all
 }
 
-// How few throws lead from any beat of one pattern to any beat of the other, by trying them all.
-pub fn fewest_throws(from: [Int], to: [Int], limit: Int) -> Int {
-  var goals = Set<Air>(), reached = Set<Air>()
-  for at in 0..to.size { goals.add(air_before(to, at)) }
-  for at in 0..from.size { reached.add(air_before(from, at)) }
+// An exit, an entry and the throws between them, in the order that they break ties.
+pub type Way = (Int, Int, List<Int>)
 
-  for count in 0..100 {
-    if reached.any(air => goals.has(air)) { return count }
-    var next = Set<Air>()
-    for air in reached {
+// The best of the shortest ways from any beat of one pattern to any beat of the other, by trying
+// every throw up to `limit`.
+pub fn best_way(from: [Int], to: [Int], limit: Int) -> Way {
+  goals = List.filled_by(to.size, entry => air_before(to, entry))
+
+  // For each way that the balls can be in the air, the best exit and throws that lead there.
+  var reached = Map<Air, (Int, List<Int>)>()
+  for exit in 0..from.size { keep_best(edit reached, air_before(from, exit), (exit, [])) }
+
+  for _ in 0..100 {
+    var ways = List<Way>()
+    for entry, goal in goals {
+      if reached.get(goal) is some((exit, throws)) { ways.push((exit, entry, throws)) }
+    }
+
+    if ways.min() is some(best) { return best }
+    var next = Map<Air, (Int, List<Int>)>()
+    for air, (exit, throws) in reached {
       for height in 0..=limit {
-        if throw_once(air, height) is some(after) { next.add(after) }
+        if throw_once(air, height) is some(after) {
+          keep_best(edit next, after, (exit, throws + [height]))
+        }
       }
     }
 
@@ -69,6 +84,11 @@ pub fn fewest_throws(from: [Int], to: [Int], limit: Int) -> Int {
   }
 
   panic("the patterns don't connect")
+}
+
+fn keep_best(edit reached: Map<Air, (Int, List<Int>)>, air: Air, route: (Int, List<Int>)) {
+  if reached.get(air) is some(known) and known <= route { return }
+  reached[air] = route
 }
 
 // Makes a pattern by swapping where neighboring throws of a cascade or a fountain land.
@@ -79,6 +99,23 @@ pub fn swapped(balls: Int, period: Int, swaps: [u8]) -> List<Int> {
     second = (first + 1) % period
     (a, b) = (throws[second] + 1, throws[first] - 1)
     if first != second and a <= 35 and b >= 0 {
+      throws[first] = a
+      throws[second] = b
+    }
+  }
+
+  throws
+}
+
+// Makes a pattern at random, by swapping where any two throws land, with none above `highest`.
+pub fn shuffled(edit rng: random.Rng, balls: Int, period: Int, highest: Int) -> List<Int> {
+  var throws = List.filled(period, balls)
+  for _ in 0..10 * period {
+    first = rng.below(period)
+    gap = rng.below(throws[first] + 1)
+    second = (first + gap) % period
+    (a, b) = (throws[second] + gap, throws[first] - gap)
+    if first != second and a <= highest {
       throws[first] = a
       throws[second] = b
     }

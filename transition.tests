@@ -1,3 +1,4 @@
+import random
 import ./model { numbers }
 
 type DifferentBalls {}
@@ -39,19 +40,35 @@ fn expect_sound(from: Pattern, to: Pattern, found: Transition) {
   expect found.throws.all(height => height <= max(from.highest_throw(), to.highest_throw()))
 }
 
-test "between small patterns, trying every throw finds nothing shorter" {
-  balls = each(0..=6)
-  small = model.all_throws(3, 7).filter(throws => {
+fn expect_best(from: [Int], to: [Int], limit: Int) -> Transition {
+  found = shortest(pattern_of(from), pattern_of(to))
+  expect_sound(pattern_of(from), pattern_of(to), found)
+  expect (found.exit, found.entry, numbers(found.throws)) == model.best_way(from, to, limit)
+  found
+}
+
+test "between small patterns, trying every throw finds the same exit, throws and entry" {
+  balls = each(0..=7)
+  small = model.all_throws(4, 7).filter(throws => {
     throws.sum() == balls * throws.size and model.can_juggle(throws)
   })
 
   for from in small {
-    for to in small {
-      found = shortest(pattern_of(from), pattern_of(to))
-      expect_sound(pattern_of(from), pattern_of(to), found)
-      expect found.throws.size == model.fewest_throws(from, to, limit: 8)
-    }
+    for to in small { _ = expect_best(from, to, limit: 8) }
   }
+}
+
+test "it does between patterns of 5 to 12 throws too" {
+  (balls, highest) = each((2, 35), (3, 24), (4, 18), (5, 15), (7, 14), (10, 15))
+  var rng = random.new(u64(balls)), found = List<Transition>()
+  for _ in 0..200 {
+    from = model.shuffled(edit rng, balls, period: 5 + rng.below(8), highest)
+    to = model.shuffled(edit rng, balls, period: 5 + rng.below(8), highest)
+    found.push(expect_best(from, to, limit: highest + 1))
+  }
+
+  // Long patterns often connect, so make sure that some of these needed a real search.
+  expect found.any(way => way.throws.size >= 2 and way.exit >= 3 and way.entry >= 3)
 }
 
 type Period = Int where 1 <= it <= 8
