@@ -92,13 +92,21 @@ export fn Pattern.highest_throw(self) -> Height {
   @heights.max() else panic("a pattern has at least one throw")
 }
 
-// The throws are the pattern's own, in order from beat `start` and for a whole round at least, and
-// beat `end` comes next.
+// Beats enough for a whole round, and for any ball that's in the air to come down.
+pub spec fn is_long_enough(pattern: Pattern, beats: Int) -> Bool {
+  beats >= pattern.heights.size and every height in pattern.heights { beats >= height }
+}
+
+// The throws are the pattern's own, in order from beat `start`. They stop the first time that
+// they're long enough and beat `end` comes next.
 pub spec fn is_stretch(pattern: Pattern, start: Int, throws: [Height], end: Int) -> Bool {
   period = pattern.heights.size
   start >= 0
-    and throws.size >= period
+    and is_long_enough(pattern, throws.size)
     and (start + throws.size) % period == end
+    and (every fewer in 0..throws.size {
+      if is_long_enough(pattern, fewer) { (start + fewer) % period != end }
+    })
     and every k in 0..throws.size { throws[k] == pattern.heights[(start + k) % period] }
 }
 
@@ -119,6 +127,7 @@ pub fn Pattern.stretch(self, start: Size, end: Size) -> List<Height> {
     )
     invariant at == (start + throws.size) % @heights.size
     invariant after_throws(@states[start], throws) == @states[at]
+    invariant every fewer in least..throws.size { (start + fewer) % @heights.size != end }
 
     throws.push(@heights[at])
     at = (at + 1) % @heights.size

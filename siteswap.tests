@@ -66,10 +66,18 @@ test "a juggler can keep up any routine, at the lowest limit that its patterns a
   first = model.swapped(balls, periods.0, swaps.0).map(height => Height(height))
   second = model.swapped(balls, periods.1, swaps.1).map(height => Height(height))
   limit = Int((first + second).max() else panic("the patterns have throws"))
-  throws = plan_routine(Pattern.of(first), Pattern.of(second), limit).throws()
+  routine = plan_routine(Pattern.of(first), Pattern.of(second), limit)
+  throws = routine.throws()
 
   air = model.air_before(numbers(first), 0)
   expect model.throw_all(air, numbers(throws)) == air
   expect throws.all(height => height <= limit)
   expect Pattern.of(throws).balls() == balls
+
+  // Every ball that's in the air as a stretch begins comes down during it.
+  expect air.all(beat => beat < routine.opening.size)
+  expect model.air_before(numbers(second), routine.way_in.entry)
+    .all(beat => beat < routine.middle.size)
+  expect model.air_before(numbers(first), routine.way_out.entry)
+    .all(beat => beat < routine.closing.size)
 }
