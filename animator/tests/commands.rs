@@ -1,15 +1,10 @@
 //! Runs the built animator as a juggler would.
 
+mod common;
+
+use common::{run, run_in, Outcome};
 use std::fs;
 use std::path::{Path, PathBuf};
-use std::process::Command;
-
-/// The exit code, the standard output and the standard error.
-type Outcome = (i32, String, String);
-
-fn run(args: &[&str]) -> Outcome {
-    run_in(Path::new(env!("CARGO_TARGET_TMPDIR")), args)
-}
 
 fn empty_folder(name: &str) -> PathBuf {
     let folder = Path::new(env!("CARGO_TARGET_TMPDIR")).join(name);
@@ -18,17 +13,6 @@ fn empty_folder(name: &str) -> PathBuf {
     }
     fs::create_dir_all(&folder).unwrap();
     folder
-}
-
-fn run_in(folder: &Path, args: &[&str]) -> Outcome {
-    let output = Command::new(env!("CARGO_BIN_EXE_animator"))
-        .args(args)
-        .current_dir(folder)
-        .output()
-        .unwrap();
-    let text = |bytes| String::from_utf8(bytes).unwrap();
-    let code = output.status.code().unwrap();
-    (code, text(output.stdout), text(output.stderr))
 }
 
 fn printed(text: &str) -> Outcome {

@@ -1,0 +1,152 @@
+//! Reads the animator's diagrams back as a juggler would, and compares them with the routine that
+//! the library planned.
+
+mod common;
+
+use common::run;
+use stet_siteswap::{plan_routine, Pattern, Routine, Transition};
+
+const DIGITS: &str = "0123456789abcdefghijklmnopqrstuvwxyz";
+
+fn written(throws: &[u8]) -> String {
+    let digit = |&height| char::from(DIGITS.as_bytes()[usize::from(height)]);
+    throws.iter().map(digit).collect()
+}
+
+/// A diagram's labels, and its rows with their wrapped blocks joined. A row has two columns a beat.
+fn unwrapped(diagram: &str) -> (Vec<&str>, Vec<String>) {
+    let blocks: Vec<&str> = diagram.split("\n\n").collect();
+    let labels_of = |block| str::lines(block).map(|line| line.get(..8).unwrap_or(line).trim_end());
+    let labels: Vec<&str> = labels_of(blocks[0]).collect();
+    let mut rows = vec![String::new(); labels.len()];
+    for (number, block) in blocks.iter().enumerate() {
+        assert_eq!(labels_of(block).collect::<Vec<_>>(), labels);
+        let beats = block.split_whitespace().take_while(|&word| word != "hand");
+        let beats = beats.count() - 1;
+        assert!(beats == 36 || (number + 1 == blocks.len() && (1..36).contains(&beats)));
+        for (row, line) in rows.iter_mut().zip(block.lines()) {
+            let cells = line.get(8..).unwrap_or("");
+            assert!(cells.len() <= 2 * beats, "{line:?} overruns its block");
+            *row += &format!("{cells:width$}", width = 2 * beats);
+        }
+    }
+    (labels, rows)
+}
+
+fn spaced(marks: impl Iterator<Item = char>) -> String {
+    marks.map(|mark| format!("{mark} ")).collect()
+}
+
+/// Follows one ball to the end, and returns the beats on which it's thrown.
+fn beats_of_ball(throws: &[u8], first: usize) -> Vec<usize> {
+    let mut beats = Vec::new();
+    let mut beat = first;
+    while beat < throws.len() {
+        assert!(throws[beat] > 0, "a ball lands on the 0 on beat {beat}");
+        beats.push(beat);
+        beat += usize::from(throws[beat]);
+    }
+    beats
+}
+
+/// Every throw but a 0 belongs to just one ball, and the balls are in the order they're first thrown.
+fn assert_balls_follow(throws: &[u8], rows: &[String]) {
+    let mut unclaimed = throws.to_vec();
+    for row in rows {
+        let first = unclaimed.iter().position(|&height| height > 0).unwrap();
+        let mut expected = "  ".repeat(first) + &"--".repeat(throws.len() - first);
+        for beat in beats_of_ball(throws, first) {
+            assert!(unclaimed[beat] > 0, "two balls are thrown on beat {beat}");
+            unclaimed[beat] = 0;
+            expected.replace_range(2 * beat..=2 * beat, &written(&throws[beat..=beat]));
+        }
+        assert_eq!(*row, expected);
+    }
+    assert!(unclaimed.iter().all(|&height| height == 0));
+}
+
+fn directions(way: &Transition, from: &str, to: &str) -> String {
+    let throws = match written(&way.throws).as_str() {
+        "" => "no extra throws".to_string(),
+        digits => format!("throw {digits}"),
+    };
+    let (exit, entry) = (way.exit + 1, way.entry + 1);
+    format!("{throws} (leave {from} before its beat {exit}, enter {to} at its beat {entry})")
+}
+
+/// Each beat's mark in the pattern row, and its throw.
+fn beats_of(routine: &Routine) -> (Vec<char>, Vec<u8>) {
+    let parts = [
+        ('A', &routine.opening),
+        ('+', &routine.way_in.throws),
+        ('B', &routine.middle),
+        ('+', &routine.way_out.throws),
+        ('A', &routine.closing),
+    ];
+    let beats = parts.map(|(mark, throws)| throws.iter().map(move |&height| (mark, height)));
+    beats.into_iter().flatten().unzip()
+}
+
+/// Checks every character that's printed for a routine, and returns how many beats it has.
+fn assert_shows_routine(first: &str, second: &str) -> usize {
+    println!("routine {first} {second}");
+    let patterns = [first, second].map(|text| Pattern::parse(text).unwrap());
+    let routine = plan_routine(&patterns[0], &patterns[1], 35).unwrap();
+    let (marks, throws) = beats_of(&routine);
+
+    let (code, text, error) = run(&["routine", first, second, "z"]);
+    assert_eq!((code, error.as_str()), (0, ""));
+    let (heading, diagram) = text.split_once("\n\n").unwrap();
+    let way_in = directions(&routine.way_in, "A", "B");
+    let way_out = directions(&routine.way_out, "B", "A");
+    assert_eq!(
+        heading,
+        format!("A is {first}, and B is {second}.\nWay in:  {way_in}\nWay out: {way_out}")
+    );
+
+    assert!(diagram.lines().all(|line| line.len() <= 80));
+    let (labels, rows) = unwrapped(diagram);
+    let balls = (1..=patterns[0].balls().unwrap()).map(|ball| format!("ball {ball}"));
+    assert_eq!(labels[..3], ["pattern", "hand", "throw"]);
+    assert_eq!(labels[3..], balls.collect::<Vec<_>>());
+    assert_eq!(rows[0], spaced(marks.into_iter()));
+    let hand = |beat| if beat % 2 == 0 { 'R' } else { 'L' };
+    assert_eq!(rows[1], spaced((0..throws.len()).map(hand)));
+    assert_eq!(rows[2], spaced(written(&throws).chars()));
+    assert_balls_follow(&throws, &rows[3..]);
+    throws.len()
+}
+
+#[test]
+fn shows_the_routine_between_any_two_of_a_family() {
+    let families = [
+        "0 00",
+        "1 20 0040 0000000000000000000000000000000000z",
+        "2 31 303 006 00000c",
+        "3 51 15 414 531 504 900 56400 000000l",
+        "5 91 97531 123456789 z000000",
+        "i z1 1z",
+        "y zx",
+        "z zz",
+    ];
+    for family in families {
+        for first in family.split(' ') {
+            for second in family.split(' ') {
+                assert_shows_routine(first, second);
+            }
+        }
+    }
+}
+
+#[test]
+fn shows_a_routine_wherever_its_blocks_end() {
+    // The way out, and then the routine's end, fall on every column of a block.
+    let beats_with = |period| assert_shows_routine("51", &"3".repeat(period));
+    let lengths: Vec<usize> = (3..=100).map(beats_with).collect();
+    assert!((35..=109).all(|beats| lengths.contains(&beats)));
+}
+
+#[test]
+fn shows_a_routine_of_thousands_of_throws() {
+    assert_shows_routine(&"z000000".repeat(700), &"97531".repeat(1000));
+}
