@@ -1,0 +1,74 @@
+//! Checks the marks under a pattern that can't be juggled, without asking the library.
+
+mod common;
+
+use common::run;
+
+/// The groups of throws that share a beat. A 0 holds its own beat, which has to stay empty.
+fn groups(pattern: &str) -> Vec<Vec<usize>> {
+    let mut arrivals = vec![Vec::new(); pattern.len()];
+    for (at, digit) in pattern.chars().enumerate() {
+        let height = digit.to_digit(36).unwrap() as usize;
+        arrivals[(at + height) % pattern.len()].push(at);
+    }
+    arrivals.retain(|group| group.len() > 1);
+    arrivals
+}
+
+fn line_for(pattern: &str, group: &[usize]) -> String {
+    let mark = |at| if group.contains(&at) { '^' } else { ' ' };
+    let marks: String = (0..pattern.len()).map(mark).collect();
+    let name = |&at: &usize| format!("the {} on beat {}", &pattern[at..=at], at + 1);
+    let names = group.iter().map(name);
+    let (gaps, balls): (Vec<_>, Vec<_>) = names.partition(|name| name.starts_with("the 0"));
+    let balls = match balls.split_last().unwrap() {
+        (only, []) => only.clone(),
+        (last, others) => format!("{} and {last}", others.join(", ")),
+    };
+    match gaps.first() {
+        Some(gap) => format!("{marks} {balls} would land on {gap}, which needs an empty hand\n"),
+        None => format!("{marks} {balls} would land together\n"),
+    }
+}
+
+fn assert_marks(pattern: &str) {
+    let (code, _, error) = run(&["check", pattern]);
+    let groups = groups(pattern);
+    if groups.is_empty() {
+        assert_eq!((code, error.as_str()), (0, ""), "{pattern}");
+    } else {
+        let lines: String = groups.iter().map(|it| line_for(pattern, it)).collect();
+        let expected = format!("{pattern} can't be juggled\n{lines}");
+        assert_eq!((code, error), (1, expected));
+    }
+}
+
+#[test]
+fn points_to_a_0_that_a_ball_would_land_on() {
+    let expected = "\
+510 can't be juggled
+^^^ the 5 on beat 1 and the 1 on beat 2 would land on the 0 on beat 3, which needs an empty hand
+";
+    let refusal = (1, String::new(), expected.to_string());
+    assert_eq!(run(&["check", "510"]), refusal);
+    assert_eq!(run(&["routine", "510", "2", "5"]), refusal);
+    assert_eq!(run(&["routine", "2", " 5 1 0", "5"]), refusal);
+}
+
+#[test]
+fn marks_just_the_collisions_of_every_small_pattern() {
+    let mut patterns = vec![String::new()];
+    for _ in 0..4 {
+        let longer =
+            |start: &String| ['0', '1', '2', '3', 'b'].map(|last| format!("{start}{last}"));
+        patterns = patterns.iter().flat_map(longer).collect();
+        patterns.iter().for_each(|pattern| assert_marks(pattern));
+    }
+}
+
+#[test]
+fn marks_the_collisions_of_long_patterns() {
+    assert_marks("zyxwvutsrqponmlkjihgfedcba9876543210");
+    assert_marks(&format!("0{}z", "3".repeat(300)));
+    assert_marks(&"4300".repeat(100));
+}
