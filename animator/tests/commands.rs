@@ -5,6 +5,7 @@ mod common;
 use common::{run, run_in, Outcome};
 use std::fs;
 use std::path::{Path, PathBuf};
+use std::process::Command;
 
 fn empty_folder(name: &str) -> PathBuf {
     let folder = Path::new(env!("CARGO_TARGET_TMPDIR")).join(name);
@@ -149,6 +150,63 @@ fn a_refused_save_changes_nothing() {
         assert_eq!(here(&["save", name, "3"]), refused(&expected));
     }
     assert_eq!(here(&["list"]), printed("@mine 531\n"));
+}
+
+#[test]
+fn names_that_look_alike_are_kept_apart() {
+    let folder = empty_folder("alike");
+    let here = |args: &[&str]| run_in(&folder, args);
+    let long = format!("@{}", "a".repeat(100));
+    let longer = format!("{long}a");
+    let names = ["@-a", "@a", "@a-", "@a1", "@aa", &long, &longer];
+    let mut expected = String::new();
+    for (zeros, name) in names.iter().enumerate() {
+        let pattern = "0".repeat(zeros + 1);
+        assert_eq!(here(&["save", name, &pattern]).0, 0);
+        expected += &format!("{name} {pattern}\n");
+    }
+    assert_eq!(here(&["list"]), printed(&expected));
+}
+
+#[test]
+fn a_save_that_runs_out_of_room_loses_nothing() {
+    let folder = empty_folder("full");
+    let here = |args: &[&str]| run_in(&folder, args);
+    assert_eq!(here(&["save", "@mine", "531"]).0, 0);
+    assert_eq!(here(&["save", "@other", "b1"]).0, 0);
+    for name in ["@mine", "@new"] {
+        // With this limit on a file's size, the write fails partway, as it would on a full disk.
+        let output = Command::new("sh")
+            .args(["-c", "trap '' XFSZ; ulimit -f 1; exec \"$@\"", "sh"])
+            .args([
+                env!("CARGO_BIN_EXE_animator"),
+                "save",
+                name,
+                &"3".repeat(5000),
+            ])
+            .current_dir(&folder)
+            .output()
+            .unwrap();
+        assert_eq!(output.status.code(), Some(1));
+        let error = String::from_utf8(output.stderr).unwrap();
+        assert!(
+            error.starts_with(&format!("can't save {name}: ")),
+            "{error}"
+        );
+        assert_eq!(here(&["list"]), printed("@mine 531\n@other b1\n"));
+    }
+}
+
+#[test]
+fn a_saved_pattern_is_checked_again_when_it_is_used() {
+    let folder = empty_folder("edited");
+    let here = |args: &[&str]| run_in(&folder, args);
+    assert_eq!(here(&["save", "@mine", "531"]).0, 0);
+    fs::write(folder.join("saved-patterns/@mine"), "532\n").unwrap();
+    assert_eq!(
+        here(&["routine", "3", "@mine", "5"]),
+        run(&["check", "532"])
+    );
 }
 
 #[test]
