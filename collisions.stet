@@ -87,11 +87,6 @@ pub fn find(throws: [Height]) -> List<Collision> {
       collision.throws.size > 1 and is_group(throws, throws.size, collision.beat, collision.throws)
     }
 
-    invariant every collision in found { collision.beat < beat }
-    invariant every i in 0..found.size {
-      every j in 0..i { found[j].beat < found[i].beat }
-    }
-
     invariant every done in 0..beat {
       if arrivals[done].size > 1 {
         any collision in found { collision.beat == done }

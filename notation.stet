@@ -55,8 +55,6 @@ pub fn read_throws(text: Str) -> List<Height> fails NotationError {
   var throws = List<Height>()
   for at, character in text.char_list() {
     invariant spells(typed[..at], throws)
-    invariant every done in 0..at { not is_stray(typed[done]) }
-    invariant throws.is_empty() == every done in 0..at { typed[done].is_space() }
 
     if character.is_space() { continue }
     height = character.to_digit(36) else fail :not_a_throw(at, character)

@@ -127,7 +127,6 @@ pub fn Pattern.stretch(self, start: Size, end: Size) -> List<Height> {
     )
     invariant at == (start + throws.size) % @heights.size
     invariant after_throws(@states[start], throws) == @states[at]
-    invariant every fewer in least..throws.size { (start + fewer) % @heights.size != end }
 
     throws.push(@heights[at])
     at = (at + 1) % @heights.size
@@ -143,6 +142,7 @@ fn states_of(throws: [Height]) -> List<Catches> {
   // Whatever is in the air as a round starts was thrown in the 35 beats before it.
   var state: Catches = 0
   for beat in -35..0 {
+    // The bits are just the balls that have been thrown so far, and haven't come down.
     invariant is_state_on(throws, beat, state)
 
     proof state_advances(throws, beat, state)

@@ -109,8 +109,6 @@ fn bridge(start: Catches, goal: Catches, count: Beats) -> List<Height> {
     invariant throws.size == done and after_throws(start, throws) == state
     invariant ball_count(state) == ball_count(goal) and can_reach(state, goal, count - done)
     invariant (state | goal).bit_width() <= (start | goal).bit_width()
-    invariant every height in throws { height <= (start | goal).bit_width() }
-    invariant stays_lowest(start, throws, goal, count)
 
     height = lowest_useful_throw(state, goal, count - done)
     throws.push(height)

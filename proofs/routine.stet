@@ -30,8 +30,12 @@ proof fn parts_form_a_loop(start: Catches, routine: Routine) {
   spec to_entry = routine.opening + routine.way_in.throws
   spec to_exit = to_entry + routine.middle
   spec to_return = to_exit + routine.way_out.throws
+
+  // The way in starts from the bits that the opening leaves.
   one_after_another(start, routine.opening, routine.way_in.throws)
   one_after_another(start, to_entry, routine.middle)
+
+  // The way out starts from those that the middle leaves.
   one_after_another(start, to_exit, routine.way_out.throws)
 
   // The closing brings the bits back to where the opening began.

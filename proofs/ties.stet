@@ -26,12 +26,7 @@ proof fn goal_stays_in_reach(start: Catches, throws: [Height], goal: Catches, do
   claim after_throws(start, throws[..done]) is some(state)
     and can_reach(state, goal, throws.size - done)
 
-  if done < throws.size {
-    goal_stays_in_reach(start, throws, goal, done + 1)
-    prove throws[..done + 1][..done] == throws[..done]
-  } else {
-    prove throws[..done] == throws
-  }
+  if done < throws.size { goal_stays_in_reach(start, throws, goal, done + 1) }
 }
 
 proof fn no_way_is_lower(start: Catches, throws: [Height], other: [Height], goal: Catches) {
@@ -43,7 +38,6 @@ proof fn no_way_is_lower(start: Catches, throws: [Height], other: [Height], goal
     if throws[..at] == other[..at] { throws[at] <= other[at] }
   } by {
     goal_stays_in_reach(start, other, goal, at + 1)
-    prove other[..at + 1][..at] == other[..at]
   }
 }
 
