@@ -22,6 +22,7 @@
 - Spaces in a pattern are ignored, so "1 1" is two 1s, and eleven is b. Capitals mean the same as
   small letters.
 - A 0 is an empty hand. A ball that would land on one is reported as a collision with that 0.
+- Collisions are listed in the order of the beats that they land on.
 - The library's fields count beats from 0. Messages and the animator count them from 1.
 - Among the shortest transitions, the earliest exit wins, and then the earliest entry. Then the first
   throw is as low as it can be, then the second, and so on. The way out is chosen without regard to

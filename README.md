@@ -60,19 +60,38 @@ Planning takes time in proportion to the two patterns' lengths multiplied togeth
 ## What's proved
 
 For patterns of any length:
+- A text is read as one throw for each digit or letter, in order, with spaces left out. It's refused
+  as notation exactly when it has no throws or has any other character, and then the first of those
+  is named. Throws are written as one digit or small letter each, and read back the same.
+- Once its throws are read, a pattern is refused exactly when two of them land together, where a 0
+  lands on its own beat. Every such group is reported once, and nothing else is. `Pattern.throws`,
+  and the `throws` of an `Unjugglable`, are the ones that were typed.
 - No two balls in a routine land on the same beat, even if it's repeated, and no throw is above the
   limit.
 - No shorter run of throws leads in or out, from any beat of one pattern to any beat of the other.
   Patterns that ever have the same upcoming catches get no extra throws.
-- The rest of a routine is the two patterns' own throws, in order, for a whole round at least.
-- Once its throws are read, a pattern is refused exactly when two of them land together. Every such
-  group is reported, and nothing else is.
-- A routine is refused exactly when the ball counts differ or a pattern is above the limit, and the
-  reason that's given is true. A pattern's ball count is the average of its throws.
-- Checking and planning always finish, and never panic.
+- Among the shortest, each transition has the earliest exit, then the earliest entry, and then the
+  lowest throw on each beat in turn.
+- The rest of a routine is the two patterns' own throws, in order. Each stretch lasts a whole round
+  at least, and as many beats as its pattern's highest throw, with no more rounds than that takes.
+- A routine is refused exactly when the ball counts differ or a pattern is above the limit. Different
+  counts come first, and both are given. Otherwise the refusal names the first pattern that's too
+  high, and its highest throw. A pattern's ball count is the average of its throws.
+- Checking and planning always finish, and never panic, unless memory runs out.
+
+The proofs stop at the values that the Stet functions return. They take what counts as a space from
+Stet's own library, and don't cover the sentences that failures print as, or any Rust.
 
 ## What's only tested
 
-Reading and writing the notation, the wording of messages, how ties are broken, how many rounds a
-routine has, and all of the animator, including its diagrams and saved patterns. The tests also
-compare the library with a slow model that moves real balls and tries every throw.
+- The wording of messages, and the fields as a Rust caller gets them.
+- The animator's diagrams. The tests read every row of every wrapped block back, compare it with the
+  library's routine, and follow each ball from throw to throw.
+- Its marks under a pattern that can't be juggled, which are compared with the tests' own count of
+  where throws land.
+- Its commands and saved patterns, including saves at the same time and a write that fails partway.
+  Nothing tests a power cut during a save.
+
+The tests also compare the library with a slow model that moves real balls and tries every throw.
+They agree on the exit, the throws and the entry between all patterns of up to four throws with none
+above 7, and for 1,200 random pairs of 5 to 12 throws.
