@@ -2,27 +2,9 @@
 
 mod common;
 
-use common::{run, run_in, Outcome};
+use common::{empty_folder, printed, refused, run, run_in};
 use std::fs;
-use std::path::{Path, PathBuf};
 use std::process::Command;
-
-fn empty_folder(name: &str) -> PathBuf {
-    let folder = Path::new(env!("CARGO_TARGET_TMPDIR")).join(name);
-    if folder.exists() {
-        fs::remove_dir_all(&folder).unwrap();
-    }
-    fs::create_dir_all(&folder).unwrap();
-    folder
-}
-
-fn printed(text: &str) -> Outcome {
-    (0, text.into(), String::new())
-}
-
-fn refused(text: &str) -> Outcome {
-    (1, String::new(), text.into())
-}
 
 #[test]
 fn checks_a_pattern() {

@@ -1,6 +1,10 @@
 //! Runs the built animator.
 
-use std::path::Path;
+// Each file of tests has its own copy of this module, and uses only some of it.
+#![allow(dead_code)]
+
+use std::fs;
+use std::path::{Path, PathBuf};
 use std::process::Command;
 
 /// The exit code, the standard output and the standard error.
@@ -11,12 +15,35 @@ pub fn run(args: &[&str]) -> Outcome {
 }
 
 pub fn run_in(folder: &Path, args: &[&str]) -> Outcome {
-    let output = Command::new(env!("CARGO_BIN_EXE_animator"))
-        .args(args)
-        .current_dir(folder)
-        .output()
-        .unwrap();
+    outcome_of(&mut animator(folder, args))
+}
+
+pub fn animator(folder: &Path, args: &[&str]) -> Command {
+    let mut command = Command::new(env!("CARGO_BIN_EXE_animator"));
+    command.args(args).current_dir(folder);
+    command
+}
+
+pub fn outcome_of(command: &mut Command) -> Outcome {
+    let output = command.output().unwrap();
     let text = |bytes| String::from_utf8(bytes).unwrap();
     let code = output.status.code().unwrap();
     (code, text(output.stdout), text(output.stderr))
+}
+
+pub fn empty_folder(name: &str) -> PathBuf {
+    let folder = Path::new(env!("CARGO_TARGET_TMPDIR")).join(name);
+    if folder.exists() {
+        fs::remove_dir_all(&folder).unwrap();
+    }
+    fs::create_dir_all(&folder).unwrap();
+    folder
+}
+
+pub fn printed(text: &str) -> Outcome {
+    (0, text.into(), String::new())
+}
+
+pub fn refused(text: &str) -> Outcome {
+    (1, String::new(), text.into())
 }
