@@ -5,6 +5,8 @@
 mod common;
 
 use common::{animator, empty_folder, outcome_of, printed, run_in, Outcome};
+use std::fs;
+use std::ops::Range;
 use std::path::{Path, PathBuf};
 use std::process::Command;
 use std::sync::LazyLock;
@@ -38,6 +40,22 @@ fn listed(folder: &Path) -> Outcome {
     run_in(folder, &["list"])
 }
 
+/// A folder in which @mine is 3 and @old is 71.
+fn folder_in_use(name: &str) -> PathBuf {
+    let folder = empty_folder(name);
+    assert_eq!(run_in(&folder, &["save", "@mine", "3"]).0, 0);
+    assert_eq!(run_in(&folder, &["save", "@old", "71"]).0, 0);
+    folder
+}
+
+/// The numbers of all the calls that a save makes in a folder like this one.
+fn calls_of_a_save(folder: &Path) -> Range<usize> {
+    assert_eq!(outcome_of(&mut watched_save(folder)).0, 0);
+    let log = fs::read_to_string(folder.join("log")).unwrap();
+    assert!(log.contains("write"), "disk.c didn't see the save");
+    0..log.lines().count()
+}
+
 #[test]
 fn a_save_leaves_alone_one_that_has_the_same_process_id() {
     let folder = empty_folder("same-id");
@@ -45,4 +63,44 @@ fn a_save_leaves_alone_one_that_has_the_same_process_id() {
     let outcome = outcome_of(&mut interrupted_save(&folder, 1, other_save));
     assert_eq!(listed(&folder), printed("@mine 531\n@other b1\n"));
     assert_eq!(outcome, printed("saved b1 as @other\nsaved 531 as @mine\n"));
+}
+
+#[test]
+fn each_name_gets_its_own_pattern_wherever_another_save_cuts_in() {
+    for at in calls_of_a_save(&folder_in_use("cut-in")) {
+        let folder = folder_in_use("cut-in");
+        let other_save = r#""$ANIMATOR" save @other 97531"#;
+        let outcome = outcome_of(&mut interrupted_save(&folder, at, other_save));
+        let expected = "@mine 531\n@old 71\n@other 97531\n";
+        assert_eq!(listed(&folder), printed(expected), "call {at}");
+        assert_eq!(outcome.0, 0, "call {at}");
+    }
+}
+
+#[test]
+fn two_saves_under_one_name_leave_one_of_them_whole() {
+    for at in calls_of_a_save(&folder_in_use("one-name")) {
+        let folder = folder_in_use("one-name");
+        let other_save = r#""$ANIMATOR" save @mine 97531"#;
+        let outcome = outcome_of(&mut interrupted_save(&folder, at, other_save));
+        let whole = ["531", "97531"].map(|mine| printed(&format!("@mine {mine}\n@old 71\n")));
+        let found = listed(&folder);
+        assert!(whole.contains(&found), "call {at}: {found:?}");
+        assert_eq!(outcome.0, 0, "call {at}");
+    }
+}
+
+#[test]
+fn a_save_that_is_killed_anywhere_harms_no_pattern_and_no_later_save() {
+    for at in calls_of_a_save(&folder_in_use("killed")) {
+        let folder = folder_in_use("killed");
+        let killed = interrupted_save(&folder, at, "kill -9 $PPID").status();
+        assert_eq!(killed.unwrap().code(), None);
+        let whole = ["3", "531"].map(|mine| printed(&format!("@mine {mine}\n@old 71\n")));
+        let found = listed(&folder);
+        assert!(whole.contains(&found), "call {at}: {found:?}");
+
+        assert_eq!(outcome_of(&mut watched_save(&folder)).0, 0);
+        assert_eq!(listed(&folder), printed("@mine 531\n@old 71\n"));
+    }
 }
