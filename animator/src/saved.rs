@@ -34,11 +34,22 @@ pub fn save(name: &str, notation: &str) -> Result<()> {
 /// Writes a draft and renames it, so that the file is never half written.
 fn replace_file(path: &Path, line: &str) -> io::Result<()> {
     fs::create_dir_all(FOLDER)?;
-    let draft = Path::new(FOLDER).join(format!(".draft-{}", std::process::id()));
-    let mut file = File::create(&draft)?;
+    let (draft, mut file) = new_draft()?;
     writeln!(file, "{line}")?;
     file.sync_all()?;
     fs::rename(draft, path)
+}
+
+/// Creates a file that no other save is using.
+fn new_draft() -> io::Result<(PathBuf, File)> {
+    let mut number = 0_u64;
+    loop {
+        let draft = Path::new(FOLDER).join(format!(".draft-{number}"));
+        match File::create_new(&draft) {
+            Err(error) if error.kind() == ErrorKind::AlreadyExists => number += 1,
+            created => return Ok((draft, created?)),
+        }
+    }
 }
 
 pub fn load(name: &str) -> Result<String> {
