@@ -104,3 +104,15 @@ fn a_save_that_is_killed_anywhere_harms_no_pattern_and_no_later_save() {
         assert_eq!(listed(&folder), printed("@mine 531\n@old 71\n"));
     }
 }
+
+#[test]
+fn a_save_syncs_its_folder_last() {
+    let folder = folder_in_use("synced");
+    assert_eq!(outcome_of(&mut watched_save(&folder)).0, 0);
+    let log = fs::read_to_string(folder.join("log")).unwrap();
+    let last = log.lines().last().unwrap();
+    assert!(
+        last.starts_with("fsync") && last.ends_with("/saved-patterns\t"),
+        "{log}"
+    );
+}
