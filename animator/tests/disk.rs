@@ -5,6 +5,7 @@
 mod common;
 
 use common::{animator, empty_folder, outcome_of, printed, run_in, Outcome};
+use std::collections::BTreeSet;
 use std::fs;
 use std::ops::Range;
 use std::path::{Path, PathBuf};
@@ -115,4 +116,56 @@ fn a_save_syncs_its_folder_last() {
         last.starts_with("fsync") && last.ends_with("/saved-patterns\t"),
         "{log}"
     );
+}
+
+/// Goes through the logged calls as a disk would, and checks that a power cut could undo none.
+fn assert_safe_from_a_power_cut(folder: &Path) {
+    let log = fs::read_to_string(folder.join("log")).unwrap();
+    let folder = folder.canonicalize().unwrap();
+    let mut made = BTreeSet::new();
+    let mut unsynced = BTreeSet::new();
+    for line in log.lines() {
+        let fields: Vec<&str> = line.split('\t').collect();
+        let (path, target) = (folder.join(fields[1]), folder.join(fields[2]));
+        match fields[0] {
+            "mkdir" if !made.insert(path.clone()) => false,
+            "mkdir" => unsynced.insert(path.parent().unwrap().to_owned()),
+            "write" => unsynced.insert(path),
+            "fsync" => unsynced.remove(&path),
+            "rename" => {
+                assert!(!unsynced.contains(&path), "it could be empty:\n{log}");
+                unsynced.insert(target.parent().unwrap().to_owned())
+            }
+            call => panic!("disk.c doesn't log {call}"),
+        };
+    }
+    assert!(unsynced.is_empty(), "{unsynced:?} isn't synced:\n{log}");
+}
+
+#[test]
+fn a_power_cut_cannot_undo_a_first_save_or_a_later_one() {
+    let folder = empty_folder("power");
+    for _ in 0..2 {
+        assert_eq!(outcome_of(&mut watched_save(&folder)).0, 0);
+        assert_safe_from_a_power_cut(&folder);
+    }
+}
+
+#[test]
+fn a_power_cut_cannot_undo_a_save_that_follows_a_killed_one() {
+    for at in calls_of_a_save(&empty_folder("power-killed")) {
+        let folder = empty_folder("power-killed");
+        let killed = interrupted_save(&folder, at, "kill -9 $PPID").status();
+        assert_eq!(killed.unwrap().code(), None);
+
+        // Its draft holds nothing that she was told is saved.
+        let log = fs::read_to_string(folder.join("log")).unwrap_or_default();
+        let others = log
+            .split_inclusive('\n')
+            .filter(|it| !it.starts_with("write"));
+        fs::write(folder.join("log"), others.collect::<String>()).unwrap();
+
+        assert_eq!(outcome_of(&mut watched_save(&folder)).0, 0);
+        assert_safe_from_a_power_cut(&folder);
+    }
 }
