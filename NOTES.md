@@ -37,4 +37,6 @@
 - It keeps each saved pattern in a file in saved-patterns/, in the folder where it's run. A name is @
   and then small letters, digits or hyphens. Saving under a name that's in use replaces that pattern,
   and one that can't be juggled isn't saved.
+- It only reports a plain "saved" once a power cut can't undo the save, or the system has no way to
+  sync the folder. If the sync fails, it says that the pattern is saved but at risk, and exits with 1.
 - It exits with 1 when it refuses something, and with 2 for a command that it doesn't know.

@@ -28,7 +28,22 @@ fn path_of(name: &str) -> Result<PathBuf> {
 
 pub fn save(name: &str, notation: &str) -> Result<()> {
     replace_file(&path_of(name)?, notation)
-        .map_err(|error| format!("can't save {name}: {error}").into())
+        .map_err(|error| format!("can't save {name}: {error}"))?;
+    // The folder may be new too, even if this save wasn't the one that made it.
+    sync_folder(".")
+        .and_then(|()| sync_folder(FOLDER))
+        .map_err(|error| format!("{name} is saved, but a power cut could undo it: {error}").into())
+}
+
+/// Makes a folder's entries survive a power cut, unless the system has no way to do that for it.
+fn sync_folder(folder: &str) -> io::Result<()> {
+    use ErrorKind::{InvalidInput, PermissionDenied, Unsupported};
+    match File::open(folder).and_then(|folder| folder.sync_all()) {
+        Err(error) if matches!(error.kind(), InvalidInput | PermissionDenied | Unsupported) => {
+            Ok(())
+        }
+        outcome => outcome,
+    }
 }
 
 /// Writes a draft and renames it, so that the file is never half written.

@@ -1,7 +1,7 @@
 // Preloaded into the animator by disk.rs, to watch and interrupt the calls that change the disk.
 //
 // Each call is added to the file $DISK_LOG. Before call number $DISK_AT, counted from 0, the shell
-// runs $DISK_DO. If that fails, so does the call.
+// runs $DISK_DO. If that fails, so does the call, with the shell's exit code as its errno.
 
 #define _GNU_SOURCE
 #include <dlfcn.h>
@@ -10,6 +10,7 @@
 #include <stdio.h>
 #include <stdlib.h>
 #include <sys/stat.h>
+#include <sys/wait.h>
 #include <unistd.h>
 
 #define REAL(name) ((__typeof__(&name))dlsym(RTLD_NEXT, #name))
@@ -19,8 +20,9 @@ static int may_go_on(const char *call, const char *path, const char *target) {
     const char *at = getenv("DISK_AT");
     if (at && atoi(at) == calls++) {
         unsetenv("DISK_AT");
-        if (system(getenv("DISK_DO")) != 0) {
-            errno = EIO;
+        int status = system(getenv("DISK_DO"));
+        if (status != 0) {
+            errno = WEXITSTATUS(status);
             return 0;
         }
     }

@@ -4,13 +4,17 @@
 
 mod common;
 
-use common::{animator, empty_folder, outcome_of, printed, run_in, Outcome};
+use common::{animator, empty_folder, outcome_of, printed, refused, run_in, Outcome};
 use std::collections::BTreeSet;
 use std::fs;
 use std::ops::Range;
 use std::path::{Path, PathBuf};
 use std::process::Command;
 use std::sync::LazyLock;
+
+/// Interruptions that make a call fail, with EIO and with EINVAL.
+const DISK_ERROR: &str = "exit 5";
+const NOT_SUPPORTED: &str = "exit 22";
 
 static WATCHER: LazyLock<PathBuf> = LazyLock::new(|| {
     let library = Path::new(env!("CARGO_TARGET_TMPDIR")).join("disk.so");
@@ -168,4 +172,15 @@ fn a_power_cut_cannot_undo_a_save_that_follows_a_killed_one() {
         assert_eq!(outcome_of(&mut watched_save(&folder)).0, 0);
         assert_safe_from_a_power_cut(&folder);
     }
+}
+
+#[test]
+fn a_failed_sync_of_the_folder_is_reported_unless_the_disk_has_none() {
+    let folder = folder_in_use("unsynced");
+    let last = calls_of_a_save(&folder).end - 1;
+    let save_with = |fault| outcome_of(&mut interrupted_save(&folder, last, fault));
+    let warning =
+        "@mine is saved, but a power cut could undo it: Input/output error (os error 5)\n";
+    assert_eq!(save_with(DISK_ERROR), refused(warning));
+    assert_eq!(save_with(NOT_SUPPORTED), printed("saved 531 as @mine\n"));
 }
