@@ -2,7 +2,7 @@
 
 mod common;
 
-use common::{empty_folder, printed, refused, run, run_in};
+use common::{empty_folder, printed, refused, run, run_in, saved_files};
 use std::fs;
 use std::process::Command;
 
@@ -176,6 +176,7 @@ fn a_save_that_runs_out_of_room_loses_nothing() {
             "{error}"
         );
         assert_eq!(here(&["list"]), printed("@mine 531\n@other b1\n"));
+        assert_eq!(saved_files(&folder), ["@mine", "@other"]);
     }
 }
 

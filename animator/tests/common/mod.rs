@@ -47,3 +47,13 @@ pub fn printed(text: &str) -> Outcome {
 pub fn refused(text: &str) -> Outcome {
     (1, String::new(), text.into())
 }
+
+/// Everything in a folder's saved-patterns/, including what `list` leaves out.
+pub fn saved_files(folder: &Path) -> Vec<String> {
+    let entries = fs::read_dir(folder.join("saved-patterns")).unwrap();
+    let mut names: Vec<String> = entries
+        .map(|entry| entry.unwrap().file_name().into_string().unwrap())
+        .collect();
+    names.sort();
+    names
+}
