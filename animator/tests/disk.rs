@@ -4,7 +4,7 @@
 
 mod common;
 
-use common::{animator, empty_folder, outcome_of, printed, refused, run_in, Outcome};
+use common::{animator, empty_folder, outcome_of, printed, refused, run_in, saved_files, Outcome};
 use std::collections::BTreeSet;
 use std::fs;
 use std::ops::Range;
@@ -183,4 +183,22 @@ fn a_failed_sync_of_the_folder_is_reported_unless_the_disk_has_none() {
         "@mine is saved, but a power cut could undo it: Input/output error (os error 5)\n";
     assert_eq!(save_with(DISK_ERROR), refused(warning));
     assert_eq!(save_with(NOT_SUPPORTED), printed("saved 531 as @mine\n"));
+}
+
+#[test]
+fn whichever_call_fails_she_is_told_the_truth_and_nothing_is_left_behind() {
+    // Making a folder that's already there is the one call that's free to fail.
+    for at in calls_of_a_save(&folder_in_use("failed")).skip(1) {
+        let folder = folder_in_use("failed");
+        let (code, _, error) = outcome_of(&mut interrupted_save(&folder, at, DISK_ERROR));
+        let mine = match error.split_once(':') {
+            Some(("can't save @mine", _)) => "3",
+            Some(("@mine is saved, but a power cut could undo it", _)) => "531",
+            _ => panic!("call {at}: {error:?}"),
+        };
+        assert_eq!(code, 1, "call {at}");
+        let expected = format!("@mine {mine}\n@old 71\n");
+        assert_eq!(listed(&folder), printed(&expected), "call {at}");
+        assert_eq!(saved_files(&folder), ["@mine", "@old"], "call {at}");
+    }
 }
