@@ -39,4 +39,6 @@
   and one that can't be juggled isn't saved.
 - It only reports a plain "saved" once a power cut can't undo the save, or the system has no way to
   sync the folder. If the sync fails, it says that the pattern is saved but at risk, and exits with 1.
+- A save that fails changes no pattern, and removes its draft. One that's killed may leave a hidden
+  .draft file, which is never listed and is safe to delete.
 - It exits with 1 when it refuses something, and with 2 for a command that it doesn't know.

@@ -50,9 +50,14 @@ fn sync_folder(folder: &str) -> io::Result<()> {
 fn replace_file(path: &Path, line: &str) -> io::Result<()> {
     fs::create_dir_all(FOLDER)?;
     let (draft, mut file) = new_draft()?;
-    writeln!(file, "{line}")?;
-    file.sync_all()?;
-    fs::rename(draft, path)
+    let replaced = writeln!(file, "{line}")
+        .and_then(|()| file.sync_all())
+        .and_then(|()| fs::rename(&draft, path));
+    if replaced.is_err() {
+        // The first error is the one to report, and a draft that stays does no harm.
+        let _ = fs::remove_file(draft);
+    }
+    replaced
 }
 
 /// Creates a file that no other save is using.
