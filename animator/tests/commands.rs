@@ -2,9 +2,9 @@
 
 mod common;
 
-use common::{empty_folder, printed, refused, run, run_in, saved_files};
+use common::{animator, empty_folder, outcome_of, printed, refused, run, run_in, saved_files};
 use std::fs;
-use std::process::Command;
+use std::process::{Command, Stdio};
 
 #[test]
 fn checks_a_pattern() {
@@ -219,4 +219,34 @@ fn joins_patterns_of_thousands_of_throws() {
     assert!(run(&["check", &throws])
         .1
         .ends_with(": 5 balls, highest throw 35\n"));
+}
+
+#[test]
+fn stops_quietly_when_its_reader_has_seen_enough() {
+    // The diagram is far more than a pipe holds.
+    let args = ["routine", &"3".repeat(50_000), "51", "5"];
+    let mut child = animator(&empty_folder("pipe"), &args)
+        .stdout(Stdio::piped())
+        .stderr(Stdio::piped())
+        .spawn()
+        .unwrap();
+    drop(child.stdout.take());
+    let output = child.wait_with_output().unwrap();
+    assert_eq!(String::from_utf8(output.stderr).unwrap(), "");
+    assert_eq!(output.status.code(), Some(0));
+}
+
+#[test]
+#[cfg(target_os = "linux")]
+fn every_command_keeps_to_its_exit_codes_when_it_cannot_print() {
+    let folder = empty_folder("no-room");
+    let full = || fs::File::create("/dev/full").unwrap();
+    let command = |line: &str| animator(&folder, &line.split(' ').collect::<Vec<_>>());
+    let no_room = refused("can't print: No space left on device (os error 28)\n");
+    for line in ["check 3", "routine 3 51 5", "save @mine 531", "list"] {
+        assert_eq!(outcome_of(command(line).stdout(full())), no_room);
+        assert_eq!(outcome_of(command(line).stdout(full()).stderr(full())).0, 1);
+    }
+    assert_eq!(outcome_of(command("check 532").stderr(full())).0, 1);
+    assert_eq!(outcome_of(command("juggle").stderr(full())).0, 2);
 }
