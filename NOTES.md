@@ -41,4 +41,5 @@
   sync the folder. If the sync fails, it says that the pattern is saved but at risk, and exits with 1.
 - A save that fails changes no pattern, and removes its draft. One that's killed may leave a hidden
   .draft file, which is never listed and is safe to delete.
-- It exits with 1 when it refuses something, and with 2 for a command that it doesn't know.
+- It exits with 1 when it refuses something or can't print its answer, and with 2 for a command that
+  it doesn't know. If its reader stops early, as `head` does, it ends quietly with 0.

@@ -4,6 +4,8 @@ mod diagram;
 mod saved;
 
 use std::error::Error;
+use std::fmt::Display;
+use std::io::{self, ErrorKind, Write};
 use std::process::ExitCode;
 use stet_siteswap::{plan_routine, stet, write_throws, Pattern, PatternParseFailure, Transition};
 
@@ -26,21 +28,29 @@ fn main() -> ExitCode {
         ["routine", first, second, limit] => routine(first, second, limit),
         ["save", name, pattern] => save(name, pattern),
         ["list"] => list(),
-        _ => {
-            eprintln!("{USAGE}");
-            return ExitCode::from(2);
-        }
+        _ => return fail(USAGE, 2),
     };
-    match outcome {
-        Ok(report) => {
-            print!("{report}");
-            ExitCode::SUCCESS
-        }
-        Err(error) => {
-            eprintln!("{error}");
-            ExitCode::FAILURE
-        }
+    match outcome.and_then(|report| print(&report)) {
+        Ok(()) => ExitCode::SUCCESS,
+        Err(error) => fail(error, 1),
     }
+}
+
+/// A reader that stops early, as `head` does, isn't a failure.
+fn print(report: &str) -> Result<()> {
+    let mut out = io::stdout();
+    match out.write_all(report.as_bytes()).and_then(|()| out.flush()) {
+        Err(error) if error.kind() != ErrorKind::BrokenPipe => {
+            Err(format!("can't print: {error}").into())
+        }
+        _ => Ok(()),
+    }
+}
+
+fn fail(message: impl Display, code: u8) -> ExitCode {
+    // If this can't be printed either, the exit code is all that's left.
+    let _ = writeln!(io::stderr(), "{message}");
+    ExitCode::from(code)
 }
 
 fn check(text: &str) -> Result<String> {
