@@ -72,3 +72,11 @@ fn marks_the_collisions_of_long_patterns() {
     assert_marks(&format!("0{}z", "3".repeat(300)));
     assert_marks(&"4300".repeat(100));
 }
+
+#[test]
+fn a_long_pattern_gets_a_refusal_in_proportion() {
+    let (code, _, error) = run(&["check", &"43".repeat(5000)]);
+    assert_eq!(code, 1);
+    assert_eq!(error.matches("would land together").count(), 5000);
+    assert!(error.len() < 1_000_000, "{} bytes", error.len());
+}
