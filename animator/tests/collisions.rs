@@ -80,3 +80,37 @@ fn a_long_pattern_gets_a_refusal_in_proportion() {
     assert_eq!(error.matches("would land together").count(), 5000);
     assert!(error.len() < 1_000_000, "{} bytes", error.len());
 }
+
+/// Throws from 0 to z in no order, which are the same on every run.
+fn jumbled(size: usize) -> String {
+    let mut state = size as u32;
+    let mut next = || {
+        state = state.wrapping_mul(1_664_525).wrapping_add(1_013_904_223);
+        char::from_digit((state >> 16) % 36, 36).unwrap()
+    };
+    (0..size).map(|_| next()).collect()
+}
+
+#[test]
+fn marks_fit_the_screen_and_sit_under_their_throws_at_any_length() {
+    for pattern in (5..=200).chain([3000]).map(jumbled) {
+        let (_, _, error) = run(&["check", &pattern]);
+        let mut groups = groups(&pattern).into_iter();
+        let mut above = "";
+        for line in error.lines() {
+            let Some((marks, _)) = line.split_once(" the ") else {
+                above = line;
+                continue;
+            };
+            assert!(marks.len() <= 80, "{} throws: too wide", pattern.len());
+            let marked = marks.match_indices('^').map(|(at, _)| &above[at..=at]);
+            let group = groups.next().unwrap();
+            let colliding = group.iter().map(|&at| &pattern[at..=at]);
+            let mut both: [Vec<&str>; 2] = [marked.collect(), colliding.collect()];
+            both.iter_mut().for_each(|throws| throws.sort());
+            assert_eq!(both[0], both[1], "{pattern}");
+        }
+        assert_eq!(groups.next(), None, "{pattern}");
+        assert!(error.len() <= 100 * pattern.len(), "{pattern}");
+    }
+}
