@@ -33,6 +33,8 @@
 - A routine starts on the first pattern's first throw, and ends with a round of it. Each of its three
   stretches of pattern lasts at least as many beats as that pattern's highest throw, so that every
   ball is thrown, and a whole round at least. It has no more rounds than that takes.
+- The animator marks collisions under the whole pattern if it has up to 80 throws. In a longer one,
+  each is marked under an excerpt, from its earliest throw to the beat where they land.
 - The animator takes the highest throw as a number or as a throw's letter.
 - It keeps each saved pattern in a file in saved-patterns/, in the folder where it's run. A name is @
   and then small letters, digits or hyphens. Saving under a name that's in use replaces that pattern,

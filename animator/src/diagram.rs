@@ -2,22 +2,48 @@
 
 use crate::Result;
 use std::collections::HashMap;
-use stet_siteswap::{write_throws, Routine, Unjugglable};
+use stet_siteswap::{write_throws, Collision, Routine, Unjugglable};
 
 /// Keeps a diagram within 80 columns.
 const BEATS_PER_LINE: usize = 36;
 
+/// In a longer pattern than this, a mark could be off the screen.
+const WIDEST_PATTERN: usize = 80;
+
 /// Writes the pattern, with a line under it for each collision that points to its throws.
 pub fn collisions(problem: &Unjugglable) -> Result<String> {
-    let mut text = format!("{} can't be juggled", write_throws(&problem.throws)?);
+    let digits = write_throws(&problem.throws)?;
+    let mut text = format!("{digits} can't be juggled");
     for collision in &problem.collisions {
-        let mut marks = vec![' '; problem.throws.len()];
-        for throw in &collision.throws {
-            marks[throw.at] = '^';
-        }
-        text += &format!("\n{} {collision}", String::from_iter(marks));
+        let pointers = if digits.len() <= WIDEST_PATTERN {
+            marks(digits.len(), collision.throws.iter().map(|throw| throw.at))
+        } else {
+            marked_excerpt(&digits, collision)
+        };
+        text += &format!("\n{pointers} {collision}");
     }
     Ok(text)
+}
+
+/// Writes the beats from a collision's earliest throw to its landing, with marks under them. They
+/// may go round the end of the pattern, which has to be longer than any throw.
+fn marked_excerpt(digits: &str, collision: &Collision) -> String {
+    let heights = collision.throws.iter().map(|it| usize::from(it.height));
+    let highest = heights.clone().max().expect("a collision has throws");
+    let start = collision.beat + digits.len() - highest;
+    let excerpt: String = (start..=start + highest)
+        .map(|beat| char::from(digits.as_bytes()[beat % digits.len()]))
+        .collect();
+    let marks = marks(excerpt.len(), heights.map(|height| highest - height));
+    format!("...{excerpt}...\n   {marks}")
+}
+
+fn marks(width: usize, columns: impl Iterator<Item = usize>) -> String {
+    let mut marks = vec![' '; width];
+    for column in columns {
+        marks[column] = '^';
+    }
+    String::from_iter(marks)
 }
 
 /// Draws a column for each beat, and a row for each ball with its throws. Extra throws have a `+`.

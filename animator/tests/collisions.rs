@@ -15,9 +15,27 @@ fn groups(pattern: &str) -> Vec<Vec<usize>> {
     arrivals
 }
 
-fn line_for(pattern: &str, group: &[usize]) -> String {
+/// The marks, after the excerpt that they're under if the pattern is too long for the screen.
+fn marks_for(pattern: &str, group: &[usize]) -> String {
     let mark = |at| if group.contains(&at) { '^' } else { ' ' };
-    let marks: String = (0..pattern.len()).map(mark).collect();
+    if pattern.len() <= 80 {
+        return (0..pattern.len()).map(mark).collect();
+    }
+    let height = |at: usize| usize::from_str_radix(&pattern[at..=at], 36).unwrap();
+    let earliest = *group.iter().max_by_key(|&&at| height(at)).unwrap();
+    let beats = (0..pattern.len())
+        .cycle()
+        .skip(earliest)
+        .take(height(earliest) + 1);
+    let excerpt: String = beats.clone().map(|at| &pattern[at..=at]).collect();
+    format!(
+        "...{excerpt}...\n   {}",
+        beats.map(mark).collect::<String>()
+    )
+}
+
+fn line_for(pattern: &str, group: &[usize]) -> String {
+    let marks = marks_for(pattern, group);
     let name = |&at: &usize| format!("the {} on beat {}", &pattern[at..=at], at + 1);
     let names = group.iter().map(name);
     let (gaps, balls): (Vec<_>, Vec<_>) = names.partition(|name| name.starts_with("the 0"));
@@ -71,6 +89,20 @@ fn marks_the_collisions_of_long_patterns() {
     assert_marks("zyxwvutsrqponmlkjihgfedcba9876543210");
     assert_marks(&format!("0{}z", "3".repeat(300)));
     assert_marks(&"4300".repeat(100));
+    (79..=120).for_each(|size| assert_marks(&jumbled(size)));
+}
+
+#[test]
+fn an_excerpt_goes_round_the_end_of_a_long_pattern() {
+    let pattern = format!("{}5", "3".repeat(99));
+    let expected = format!(
+        "\
+{pattern} can't be juggled
+...533333...
+   ^ ^    the 3 on beat 2 and the 5 on beat 100 would land together
+"
+    );
+    assert_eq!(run(&["check", &pattern]), (1, String::new(), expected));
 }
 
 #[test]
