@@ -25,7 +25,12 @@ Unjugglable is Shown {
 }
 
 Pattern is Shown {
-  fn text(self) -> Text { notation.write_throws(@heights) }
+  fn text(self) -> Text {
+    // This is what the animator saves, so it has to give the same pattern again.
+    claim notation.read_throws(result) == @heights
+
+    notation.write_throws(@heights)
+  }
 }
 
 // Reads and checks a pattern such as "531". The letters a to z are the throws 10 to 35.
