@@ -6,6 +6,16 @@
   gives the fewest throws, and two patterns then need none if they meet anywhere.
 - **Which siteswap?** Only the plain kind, with one throw on each beat. A multiplex has two balls
   landing on a beat, which SPEC.md rules out, and synchronous patterns aren't mentioned.
+- **Does a 0 count as a throw?** It does, as in siteswap, so the shortest transition has the fewest
+  beats. From 900 into 3 she gets 1122, though 4002 takes as long and throws only two balls. The tie
+  could go to the one that throws the fewest balls.
+- **Should "11 1" be refused?** It's read as 111, with one ball, though she may mean b1, and 11 does
+  mean eleven as her highest throw. The animator prints what it read. Refusing it would also refuse
+  groups such as "441 531".
+- **Should `list` carry on past a damaged file?** If a saved file can't be read, `list` names it and
+  lists nothing, though the others can still be used. It could list those, and then fail.
+- **Do patterns of over 10,000 throws matter?** They're accepted, and can take minutes to plan (see
+  README.md). They could be refused, or the search could skip the states that a pattern repeats.
 
 ## Rules that must always hold
 1. Every routine I'm offered can really be juggled: no two balls land on the same beat.
@@ -42,6 +52,6 @@
 - It only reports a plain "saved" once a power cut can't undo the save, or the system has no way to
   sync the folder. If the sync fails, it says that the pattern is saved but at risk, and exits with 1.
 - A save that fails changes no pattern, and removes its draft. One that's killed may leave a hidden
-  .draft file, which is never listed and is safe to delete.
+  .draft file, which is never listed and can be deleted when no save is running.
 - It exits with 1 when it refuses something or can't print its answer, and with 2 for a command that
   it doesn't know. If its reader stops early, as `head` does, it ends quietly with 0.

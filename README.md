@@ -55,21 +55,22 @@ fn main() -> Result<(), Box<dyn std::error::Error>> {
 `plan_routine` fails with a `NoRoutine`. Each has its details as fields, and prints as a sentence.
 
 Planning takes time in proportion to the two patterns' lengths multiplied together: about 10 ms for
-1,000 throws each, and a second for 10,000.
+1,000 throws each, a second for 10,000, and nearly three minutes for 100,000.
 
 ## What's proved
 
 For patterns of any length:
 - A text is read as one throw for each digit or letter, in order, with spaces left out. It's refused
   as notation exactly when it has no throws or has any other character, and then the first of those
-  is named. Throws are written as one digit or small letter each, and read back the same.
+  is named. Throws are written as one digit or small letter each, and read back the same. So
+  does a `Pattern`'s text, which is what the animator saves.
 - Once its throws are read, a pattern is refused exactly when two of them land together, where a 0
   lands on its own beat. Every such group is reported once, and nothing else is. `Pattern.throws`,
   and the `throws` of an `Unjugglable`, are the ones that were typed.
 - No two balls in a routine land on the same beat, even if it's repeated, and no throw is above the
   limit.
 - No shorter run of throws leads in or out, from any beat of one pattern to any beat of the other.
-  Patterns that ever have the same upcoming catches get no extra throws.
+  A 0 counts as a throw. Patterns that ever have the same upcoming catches get no extra throws.
 - Among the shortest, each transition has the earliest exit, then the earliest entry, and then the
   lowest throw on each beat in turn.
 - The rest of a routine is the two patterns' own throws, in order. Each stretch lasts a whole round
@@ -89,8 +90,10 @@ Stet's own library, and don't cover the sentences that failures print as, or any
   library's routine, and follow each ball from throw to throw.
 - Its marks under a pattern that can't be juggled, which are compared with the tests' own count of
   where throws land.
-- Its commands and saved patterns, including saves at the same time and a write that fails partway.
-  Nothing tests a power cut during a save.
+- Its commands, including when they can't print.
+- Its saved patterns. On Linux, each write, sync and rename of a save is in turn made to fail, killed
+  and interrupted by another save. No test really cuts the power, but they check that a save syncs
+  everything that a power cut could undo.
 
 The tests also compare the library with a slow model that moves real balls and tries every throw.
 They agree on the exit, the throws and the entry between all patterns of up to four throws with none
