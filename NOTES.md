@@ -1,21 +1,7 @@
 # Notes
 
 ## Open questions
-- **May she leave a pattern at any throw?** SPEC.md counts every point where she could enter the new
-  pattern, and doesn't say where she leaves the old one. Every such point is counted too, since that
-  gives the fewest throws, and two patterns then need none if they meet anywhere.
-- **Which siteswap?** Only the plain kind, with one throw on each beat. A multiplex has two balls
-  landing on a beat, which SPEC.md rules out, and synchronous patterns aren't mentioned.
-- **Does a 0 count as a throw?** It does, as in siteswap, so the shortest transition has the fewest
-  beats. From 900 into 3 she gets 1122, though 4002 takes as long and throws only two balls. The tie
-  could go to the one that throws the fewest balls.
-- **Should "11 1" be refused?** It's read as 111, with one ball, though she may mean b1, and 11 does
-  mean eleven as her highest throw. The animator prints what it read. Refusing it would also refuse
-  groups such as "441 531".
-- **Should `list` carry on past a damaged file?** If a saved file can't be read, `list` names it and
-  lists nothing, though the others can still be used. It could list those, and then fail.
-- **Do patterns of over 10,000 throws matter?** They're accepted, and can take minutes to plan (see
-  README.md). They could be refused, or the search could skip the states that a pattern repeats.
+None.
 
 ## Rules that must always hold
 1. Every routine I'm offered can really be juggled: no two balls land on the same beat.
@@ -27,28 +13,56 @@
 6. I always get a routine, unless the ball counts differ or a pattern is above my limit. Then I'm
    told which.
 7. Saving a pattern never loses my others.
+8. Every act can really be juggled from start to end, with no two balls landing on one beat and no
+   throw above my limit.
+9. An act is my patterns in my order, each for at least the rounds I asked, with only shortest
+   transitions between them, and no such act has fewer beats.
+10. I always get an act, unless it has too few or too many parts, a count is bad, a pattern can't be
+    read or juggled, the ball counts differ or a pattern is above my limit. Then I'm told which.
 
 ## Other rules
-- Spaces in a pattern are ignored, so "1 1" is two 1s, and eleven is b. Capitals mean the same as
+- Only plain siteswap is read, with one throw on each beat: no multiplex or synchronous patterns.
+- Spaces in a pattern are ignored, so "11 1" is 111, and eleven is b. Capitals mean the same as
   small letters.
+- A pattern of any length is accepted, however slow it is to plan.
 - A 0 is an empty hand. A ball that would land on one is reported as a collision with that 0.
+- A 0 counts as a throw, in a transition's length and in its ties. So 900 into 3 gets 1122, though
+  4002 is as long and throws only two balls.
+- She may leave a pattern at any beat, just as she may enter one at any.
 - Collisions are listed in the order of the beats that they land on.
 - The library's fields count beats from 0. Messages and the animator count them from 1.
-- Among the shortest transitions, the earliest exit wins, and then the earliest entry. Then the first
-  throw is as low as it can be, then the second, and so on. The way out is chosen without regard to
-  the way in.
+- Among a routine's shortest transitions, the earliest exit wins, and then the earliest entry. Then
+  the first throw is as low as it can be, then the second, and so on. The way out is chosen without
+  regard to the way in.
 - A transition never needs a throw above both patterns' own, so a higher limit changes nothing.
 - Different ball counts are reported before a pattern that's too high, and the first pattern before
   the second.
 - A routine starts on the first pattern's first throw, and ends with a round of it. Each of its three
   stretches of pattern lasts at least as many beats as that pattern's highest throw, so that every
   ball is thrown, and a whole round at least. It has no more rounds than that takes.
+- An act has 2 to 26 parts, lettered A to Z by position. Each is a pattern, which may be one that's
+  been used already, and may have a count of 1 to 999 rounds. A round is the pattern as written.
+- An act starts on A's first throw, and ends with the last throw of a round of its last part. It
+  doesn't return to A, so it may not be repeatable.
+- A part lasts at least its rounds' worth of beats, counted from its entry, and then only until its
+  exit next comes up. The count is used even if some ball isn't thrown in it. Without a count, a part
+  has the same minimum as a stretch of a routine.
+- An act's transitions are as short as a routine's, and are chosen together so that it has the fewest
+  beats. Remaining ties go to the first transition's earliest exit, then its earliest entry, then its
+  lowest throws in turn, then likewise the second transition, and so on.
+- An act is refused for the first of these that's true: the highest throw can't be read; there are
+  too few or too many parts; a part has a bad pattern or count; a part's ball count differs from A's;
+  a part is above the limit. The first such part is named, with both ball counts or its highest throw.
+- The animator takes a count after a colon, in digits alone, so `3:02` is two rounds and `3:+2` is
+  refused. `animator act` with nothing after it prints the usage, and exits with 2.
+- An act's cue sheet starts on the right hand. In its diagram, a ball that's never thrown has no row.
 - The animator marks collisions under the whole pattern if it has up to 80 throws. In a longer one,
   each is marked under an excerpt, from its earliest throw to the beat where they land.
 - The animator takes the highest throw as a number or as a throw's letter.
 - It keeps each saved pattern in a file in saved-patterns/, in the folder where it's run. A name is @
   and then small letters, digits or hyphens. Saving under a name that's in use replaces that pattern,
   and one that can't be juggled isn't saved.
+- `list` stops at a saved file that it can't read, and names it. The others can still be used.
 - It only reports a plain "saved" once a power cut can't undo the save, or the system has no way to
   sync the folder. If the sync fails, it says that the pattern is saved but at risk, and exits with 1.
 - A save that fails changes no pattern, and removes its draft. One that's killed may leave a hidden
