@@ -97,33 +97,50 @@ export fn Pattern.highest_throw(self) -> Height {
   @heights.max() else panic("a pattern has at least one throw")
 }
 
-// Beats enough for a whole round, and for any ball that's in the air to come down.
-pub spec fn is_long_enough(pattern: Pattern, beats: Int) -> Bool {
+// How many times she can ask for a pattern to be thrown.
+pub type Rounds = Int where 1 <= it <= 999
+
+// Beats enough for the rounds that she asked for. If she didn't, enough for a whole round, and for
+// any ball that's in the air to come down.
+pub spec fn is_long_enough(pattern: Pattern, beats: Int, rounds: Rounds?) -> Bool {
+  if rounds is some(count) { return beats >= count * pattern.heights.size }
   beats >= pattern.heights.size and every height in pattern.heights { beats >= height }
 }
 
 // The throws are the pattern's own, in order from beat `start`. They stop the first time that
 // they're long enough and beat `end` comes next.
-pub spec fn is_stretch(pattern: Pattern, start: Int, throws: [Height], end: Int) -> Bool {
+pub spec fn is_stretch(
+  pattern: Pattern,
+  start: Int,
+  throws: [Height],
+  end: Int,
+  rounds: Rounds?,
+) -> Bool {
   period = pattern.heights.size
   start >= 0
-    and is_long_enough(pattern, throws.size)
+    and is_long_enough(pattern, throws.size, rounds)
     and (start + throws.size) % period == end
     and (every fewer in 0..throws.size {
-      if is_long_enough(pattern, fewer) { (start + fewer) % period != end }
+      if is_long_enough(pattern, fewer, rounds) { (start + fewer) % period != end }
     })
     and every k in 0..throws.size { throws[k] == pattern.heights[(start + k) % period] }
 }
 
+// The fewest beats that a stretch may last.
+pub fn Pattern.least_beats(self, rounds: Rounds?) -> Int {
+  if rounds is some(count) { return count * @heights.size }
+  max(@heights.size, Int(@highest_throw()))
+}
+
 // Returns the throws from beat `start`, going round, up to but not including beat `end`. They last
-// a whole round at least, and long enough for every ball to be thrown.
-pub fn Pattern.stretch(self, start: Size, end: Size) -> List<Height> {
+// for `rounds` at least, or else for a whole round and long enough for every ball to be thrown.
+pub fn Pattern.stretch(self, start: Size, end: Size, rounds: Rounds? = none) -> List<Height> {
   require start < @heights.size, end < @heights.size
-  claim is_stretch(self, start, result, end)
+  claim is_stretch(self, start, result, end, rounds)
   claim after_throws(@states[start], result) == @states[end]
   claim every height in result { height <= @highest_throw() }
 
-  least = max(@heights.size, Int(@highest_throw()))
+  least = @least_beats(rounds)
   var throws = List<Height>(), at = start
   while throws.size < least or at != end {
     decreases (

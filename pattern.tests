@@ -56,3 +56,13 @@ test "a stretch goes round until every ball has been thrown" {
   expect Pattern.parse("42333").stretch(0, 1) == [4, 2, 3, 3, 3, 4]
   expect Pattern.parse("0").stretch(0, 0) == [0]
 }
+
+test "a stretch with a count lasts that many rounds, and then until its end comes up" {
+  expect Pattern.parse("51").stretch(0, 0, rounds: 2) == [5, 1, 5, 1]
+  expect Pattern.parse("531").stretch(1, 0, rounds: 2) == [3, 1, 5, 3, 1, 5, 3, 1]
+  expect Pattern.parse("33").stretch(0, 0, rounds: 999).size == 1998
+}
+
+test "a count is used even if some ball isn't thrown" {
+  expect Pattern.parse("3").stretch(0, 0, rounds: 1) == [3]
+}

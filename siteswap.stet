@@ -90,9 +90,9 @@ export fn plan_routine(first: Pattern, second: Pattern, limit: Int) -> Routine f
 
   // The rest of it is her two patterns.
   claim if succeeds {
-    is_stretch(first, 0, result.opening, result.way_in.exit)
-      and is_stretch(second, result.way_in.entry, result.middle, result.way_out.exit)
-      and is_stretch(first, result.way_out.entry, result.closing, 0)
+    is_stretch(first, 0, result.opening, result.way_in.exit, rounds: none)
+      and is_stretch(second, result.way_in.entry, result.middle, result.way_out.exit, rounds: none)
+      and is_stretch(first, result.way_out.entry, result.closing, 0, rounds: none)
   }
 
   if first.balls() != second.balls() { fail :different_balls(first.balls(), second.balls()) }
