@@ -94,6 +94,16 @@ pub fn shortest(from: Pattern, to: Pattern) -> Transition {
   panic("every ball has come down after 35 beats, so any state can be reached")
 }
 
+// Whether `count` throws can lead from beat `exit` of one pattern to beat `entry` of the other.
+pub fn can_join(from: Pattern, exit: Size, to: Pattern, entry: Size, count: Beats) -> Bool {
+  can_reach(from.states[exit], to.states[entry], count)
+}
+
+// The lowest `count` throws that lead between those beats.
+pub fn join(from: Pattern, exit: Size, to: Pattern, entry: Size, count: Beats) -> Transition {
+  Transition { exit, throws: bridge(from.states[exit], to.states[entry], count), entry }
+}
+
 fn can_reach(start: Catches, goal: Catches, count: Beats) -> Bool { (start >> count) & ~goal == 0 }
 
 // Throwing each ball as low as it can go never takes it above both patterns' own throws, so the
