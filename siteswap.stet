@@ -1,10 +1,13 @@
 // Checks siteswap patterns, and finds the fewest throws that lead from one into another and back.
 //
-// Read each pattern with `Pattern.parse`, and pass them to `plan_routine`.
+// Read each pattern with `Pattern.parse`, and pass them to `plan_routine`. For a whole act, give
+// each its rounds with `Part.new`, and pass those to `plan_act`.
 
 part proofs/routine
 
+import ./act { Act, Part }
 import ./catches { Catches, after_throws }
+import ./choices
 import ./collisions { is_jugglable }
 import ./notation { Height }
 import ./pattern { Pattern, is_stretch, loop_is_jugglable }
@@ -120,4 +123,57 @@ export fn Routine.throws(self) -> List<Height> {
   claim result == @opening + @way_in.throws + @middle + @way_out.throws + @closing
 
   @opening + @way_in.throws + @middle + @way_out.throws + @closing
+}
+
+// Why there's no act for some parts. `at` is a part's position, from 0.
+pub type NoAct =
+  | too_few_parts(count: Size)
+  | too_many_parts(count: Size)
+  // `first` is the first part's number of balls.
+  | different_balls(at: Position, balls: Size, first: Size)
+  // `height` is that part's highest throw.
+  | too_high(at: Position, height: Height, limit: Int)
+
+NoAct is Shown {
+  fn text(self) -> Text {
+    match self {
+      :too_few_parts(count) => "an act needs at least 2 parts, and this has {count}"
+      :too_many_parts(count) => "an act can have at most 26 parts, and this has {count}"
+      :different_balls(at, balls, first) => {
+        own = "part {part_letter(at)} uses {balls.with_noun("ball", "balls")}"
+        "{own} and part A uses {first}, and no throw can add a ball or take one away"
+      }
+      :too_high(at, height, limit) =>
+        "part {part_letter(at)} has a throw of {height}, which is above your limit of {limit}"
+    }
+  }
+}
+
+// A part's place in its act. There's one for each letter.
+pub type Position = Size where it < 26
+
+// The letter that names a part, from A for position 0.
+export fn part_letter(at: Position) -> Char { Char(u8('A' + at)) }
+
+// Refuses a number of parts as `plan_act` would. A caller that names parts by their letters as it
+// reads them can ask this first.
+export fn check_part_count(count: Size) fails NoAct {
+  if count < 2 { fail :too_few_parts(count) }
+  if count > 26 { fail :too_many_parts(count) }
+}
+
+// Plans an act of these parts in this order, with the shortest transitions, the fewest beats in all
+// and no throw above `limit`.
+export fn plan_act(parts: [Part], limit: Int) -> Act fails NoAct {
+  check_part_count(parts.size)
+  balls = parts[0].pattern.balls()
+  if parts.find_where(other => other.pattern.balls() != balls) is some(at) {
+    fail :different_balls(at, parts[at].pattern.balls(), balls)
+  }
+
+  if parts.find_where(other => other.pattern.highest_throw() > limit) is some(at) {
+    fail :too_high(at, parts[at].pattern.highest_throw(), limit)
+  }
+
+  Act.of(parts, choices.best_transitions(parts))
 }

@@ -81,3 +81,45 @@ test "a juggler can keep up any routine, at the lowest limit that its patterns a
   expect model.air_before(numbers(first), routine.way_out.entry)
     .all(beat => beat < routine.closing.size)
 }
+
+fn act_of(texts: [Str], limit: Int, rounds: Int? = none) -> Act {
+  plan_act(texts.map(text => Part.new(Pattern.parse(text), rounds)), limit)
+}
+
+test "an act has each part's throws, each transition and all the throws" {
+  planned = act_of(["4", "71"], limit: each(7, 8, Int.max_value()), rounds: 1)
+  expect planned.stretches == [[4], [7, 1]]
+  expect planned.transitions == [Transition { exit: 0, throws: [5, 6], entry: 0 }]
+  expect planned.throws() == [4, 5, 6, 7, 1]
+}
+
+test "an act has 2 to 26 parts" {
+  count = each(0..=30)
+  texts = List.filled(count, "3"[..])
+  if count < 2 {
+    expect act_of(texts, limit: 3) fails :too_few_parts(given) and given == count
+  } else if count > 26 {
+    expect act_of(texts, limit: 3) fails :too_many_parts(given) and given == count
+  } else {
+    expect act_of(texts, limit: 3, rounds: 999).throws() == List.filled(999 * count, Height(3))
+  }
+}
+
+test "the first part with other balls than A's is named, before any limit" {
+  expect act_of(["3", "900", "71", "5"], limit: each(2, 5, 9)) fails :different_balls(2, 4, 3)
+  expect act_of(["4", "3", "3"], limit: 5) fails :different_balls(1, 3, 4)
+}
+
+test "the first part above the limit is named, with its highest throw" {
+  expect act_of(["3", "900", "612"], limit: 5) fails :too_high(1, 9, 5)
+  expect act_of(["3", "40056", "900"], limit: 3) fails :too_high(1, 6, 3)
+  expect act_of(["0", "0"], limit: -1) fails :too_high(0, 0, -1)
+}
+
+test "a refused act says why, and names its parts by their letters" {
+  expect "{NoAct.too_few_parts(1)}" == "an act needs at least 2 parts, and this has 1"
+  expect "{NoAct.too_many_parts(27)}" == "an act can have at most 26 parts, and this has 27"
+  expect "{NoAct.different_balls(25, 1, 3)}"
+    == "part Z uses 1 ball and part A uses 3, and no throw can add a ball or take one away"
+  expect "{NoAct.too_high(0, 11, 9)}" == "part A has a throw of 11, which is above your limit of 9"
+}

@@ -1,8 +1,10 @@
 //! Calls the library as another Rust program would, and reads the fields that it returns.
 
-use stet_siteswap::stet::Error::Failed;
+use std::time::{Duration, Instant};
+use stet_siteswap::stet::Error::{self, Failed};
 use stet_siteswap::{
-    plan_routine, write_throws, NoRoutine, NotationError, Pattern, PatternParseFailure, Which,
+    plan_act, plan_routine, write_throws, Act, BadRounds, NoAct, NoRoutine, NotationError, Part,
+    Pattern, PatternParseFailure, Which,
 };
 
 fn pattern(text: &str) -> Pattern {
@@ -70,4 +72,76 @@ fn a_refused_routine_has_its_details() {
             limit: 3
         }))
     ));
+}
+
+fn act(parts: &[(&str, i64)], limit: i64) -> Result<Act, Error<NoAct>> {
+    let part = |&(text, rounds)| Part::new(&pattern(text), Some(rounds)).unwrap();
+    let parts: Vec<Part> = parts.iter().map(part).collect();
+    plan_act(&parts.iter().collect::<Vec<_>>(), limit)
+}
+
+#[test]
+fn an_act_has_its_stretches_transitions_and_throws() {
+    let act = act(&[("3", 1), ("612", 2), ("531", 2)], 6).unwrap();
+    let written = |throws: &Vec<u8>| write_throws(throws).unwrap();
+    let stretches: Vec<_> = act.stretches.iter().map(written).collect();
+    assert_eq!(stretches, ["3", "261261", "31531531"]);
+    let ways = act.transitions.iter();
+    let ways: Vec<_> = ways
+        .map(|way| (way.exit, &way.throws[..], way.entry))
+        .collect();
+    assert_eq!(ways, [(0, &[5][..], 2), (2, &[][..], 1)]);
+    assert_eq!(written(&act.throws().unwrap()), "3526126131531531");
+}
+
+#[test]
+fn a_refused_count_has_its_details() {
+    for bad in [i64::MIN, -1, 0, 1000, i64::MAX] {
+        assert!(matches!(
+            Part::new(&pattern("3"), Some(bad)),
+            Err(Failed(BadRounds { rounds })) if rounds == bad
+        ));
+    }
+}
+
+#[test]
+fn a_refused_act_has_its_details() {
+    let refusal = |parts: &[(&str, i64)]| match act(parts, 5) {
+        Err(Failed(refusal)) => refusal,
+        other => panic!("{other:?} isn't a refusal"),
+    };
+    assert_eq!(refusal(&[]), NoAct::TooFewParts { count: 0 });
+    assert_eq!(refusal(&[("3", 1)]), NoAct::TooFewParts { count: 1 });
+    assert_eq!(refusal(&[("3", 1); 27]), NoAct::TooManyParts { count: 27 });
+    assert_eq!(
+        refusal(&[("3", 1), ("900", 1), ("71", 1)]),
+        NoAct::DifferentBalls {
+            at: 2,
+            balls: 4,
+            first: 3
+        }
+    );
+    assert_eq!(
+        refusal(&[("3", 1), ("900", 1), ("612", 1)]),
+        NoAct::TooHigh {
+            at: 1,
+            height: 9,
+            limit: 5
+        }
+    );
+}
+
+#[test]
+fn plans_26_patterns_of_100_throws_in_under_a_second() {
+    // The first two are 16 throws apart, and the others meet on every beat.
+    for (even, odd) in [
+        ("z1".repeat(50), "i".repeat(100)),
+        ("3".repeat(100), "3".repeat(100)),
+    ] {
+        let parts = [(even.as_str(), 999), (odd.as_str(), 999)].repeat(13);
+        let started = Instant::now();
+        let throws = act(&parts, 35).unwrap().throws().unwrap();
+        assert!(started.elapsed() < Duration::from_secs(1));
+        assert!(throws.len() >= 26 * 100 * 999);
+    }
 }
