@@ -1,5 +1,7 @@
+import random
 import ./act { Act }
-import ./notation
+import ./model { Turn, numbers }
+import ./notation { Height }
 
 // Plans an act such as "3:2 531", and puts a bar between its stretches and its transitions.
 fn written(typed: Str) -> Text {
@@ -39,4 +41,66 @@ test "an act doesn't lead back to its start" { expect written("4:1 71:1") == "4|
 test "the earliest exit wins a tie, and then the earliest entry" {
   parts = ["33", "33", "33"].map(text => Part.new(Pattern.parse(text), 1))
   expect best_transitions(parts) == List.filled(2, Transition { exit: 0, throws: [], entry: 0 })
+}
+
+fn parts_of(turns: [Turn]) -> List<Part> {
+  turns.map(((throws, rounds)) => {
+    Part.new(Pattern.of(throws.map(height => Height(height))), rounds)
+  })
+}
+
+// Returns whether any transition isn't the one that a routine would take.
+fn expect_best(turns: [Turn], limit: Int) -> Bool {
+  parts = parts_of(turns)
+  found = best_transitions(parts)
+  ways = found.map(way => (Int(way.exit), Int(way.entry), numbers(way.throws)))
+  expect (ways, numbers(Act.of(parts, found).throws())) == model.best_act(turns, limit)
+  found != List.filled_by(found.size, at => {
+    transition.shortest(parts[at].pattern, parts[at + 1].pattern)
+  })
+}
+
+test "for any three small patterns, juggling every act finds the same one" {
+  balls = each(0..=5)
+  rounds = each<Int?>(none, 1)
+  small = model.all_throws(3, 5).filter(throws => {
+    throws.sum() == balls * throws.size and model.can_juggle(throws)
+  })
+
+  for a in small {
+    for b in small {
+      for c in small {
+        _ = expect_best([(a, rounds), (b, rounds), (c, rounds)], limit: 6)
+      }
+    }
+  }
+}
+
+test "it does for 2 to 6 patterns of up to 7 throws too" {
+  (balls, highest) = each((2, 14), (3, 12), (4, 10), (5, 10), (7, 11))
+  var rng = random.new(u64(balls)), unlike_routines = 0
+  for _ in 0..200 {
+    turns = List<Turn>.filled_by(2 + rng.below(5), _ => {
+      throws = model.shuffled(edit rng, balls, period: 1 + rng.below(7), highest)
+      (throws, if rng.below(3) > 0 { 1 + rng.below(3) } else { none })
+    })
+
+    if expect_best(turns, limit: highest + 1) { unlike_routines += 1 }
+  }
+
+  // Make sure that choosing the transitions together often mattered.
+  expect unlike_routines >= 40
+}
+
+test "a juggler can get through an act of 26 long and high patterns" {
+  balls = each(1, 3, 9, 18, 30)
+  var rng = random.new(u64(balls))
+  turns = List<Turn>.filled_by(26, _ => {
+    (model.shuffled(edit rng, balls, period: 1 + rng.below(100), highest: 35), 1 + rng.below(3))
+  })
+
+  parts = parts_of(turns)
+  throws = numbers(Act.of(parts, best_transitions(parts)).throws())
+  expect model.throw_all(model.air_before(turns[0].0, 0), throws)
+    == model.air_before(turns[25].0, 0)
 }

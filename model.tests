@@ -55,38 +55,47 @@ pub fn all_throws(longest: Int, highest: Int) -> List<List<Int>> {
 // An exit, an entry and the throws between them, in the order that they break ties.
 pub type Way = (Int, Int, List<Int>)
 
+// For each way that the balls can be in the air, the best exit and throws that lead there.
+type Reached = Map<Air, (Int, List<Int>)>
+
 // The best of the shortest ways from any beat of one pattern to any beat of the other, by trying
 // every throw up to `limit`.
 pub fn best_way(from: [Int], to: [Int], limit: Int) -> Way {
   goals = List.filled_by(to.size, entry => air_before(to, entry))
-
-  // For each way that the balls can be in the air, the best exit and throws that lead there.
-  var reached = Map<Air, (Int, List<Int>)>()
+  var reached = Reached()
   for exit in 0..from.size { keep_best(edit reached, air_before(from, exit), (exit, [])) }
 
   for _ in 0..100 {
-    var ways = List<Way>()
-    for entry, goal in goals {
-      if reached.get(goal) is some((exit, throws)) { ways.push((exit, entry, throws)) }
-    }
-
-    if ways.min() is some(best) { return best }
-    var next = Map<Air, (Int, List<Int>)>()
-    for air, (exit, throws) in reached {
-      for height in 0..=limit {
-        if throw_once(air, height) is some(after) {
-          keep_best(edit next, after, (exit, throws + [height]))
-        }
-      }
-    }
-
-    reached = next
+    if ways_to(goals, reached).min() is some(best) { return best }
+    reached = after_every_throw(reached, limit)
   }
 
   panic("the patterns don't connect")
 }
 
-fn keep_best(edit reached: Map<Air, (Int, List<Int>)>, air: Air, route: (Int, List<Int>)) {
+fn ways_to(goals: [Air], reached: Reached) -> List<Way> {
+  var ways = List<Way>()
+  for entry, goal in goals {
+    if reached.get(goal) is some((exit, throws)) { ways.push((exit, entry, throws)) }
+  }
+
+  ways
+}
+
+fn after_every_throw(reached: Reached, limit: Int) -> Reached {
+  var next = Reached()
+  for air, (exit, throws) in reached {
+    for height in 0..=limit {
+      if throw_once(air, height) is some(after) {
+        keep_best(edit next, after, (exit, throws + [height]))
+      }
+    }
+  }
+
+  next
+}
+
+fn keep_best(edit reached: Reached, air: Air, route: (Int, List<Int>)) {
   if reached.get(air) is some(known) and known <= route { return }
   reached[air] = route
 }
@@ -125,3 +134,57 @@ pub fn shuffled(edit rng: random.Rng, balls: Int, period: Int, highest: Int) -> 
 }
 
 pub fn numbers(throws: [u8]) -> List<Int> { throws.map(height => Int(height)) }
+
+// All of the shortest ways, in order, with the lowest throws for each exit and entry.
+pub fn shortest_ways(from: [Int], to: [Int], limit: Int) -> List<Way> {
+  goals = List.filled_by(to.size, entry => air_before(to, entry))
+  var searches =
+    List.filled_by(from.size, exit => { Reached.of_pairs([(air_before(from, exit), (exit, []))]) })
+
+  for _ in 0..100 {
+    var ways = List<Way>()
+    for reached in searches { ways.extend(ways_to(goals, reached)) }
+    if not ways.is_empty() { return ways }
+    searches = searches.map(reached => after_every_throw(reached, limit))
+  }
+
+  panic("the patterns don't connect")
+}
+
+// A pattern, and its rounds if it has a count.
+pub type Turn = (List<Int>, Int?)
+
+// Juggles every act that shortest ways can make, and returns the ways and the throws of the best.
+pub fn best_act(turns: [Turn], limit: Int) -> (List<Way>, List<Int>) {
+  var routes: List<List<Way>> = [[]]
+  for at in 1..turns.size {
+    ways = shortest_ways(turns[at - 1].0, turns[at].0, limit)
+    routes = routes.flat_map(route => ways.map(way => route + [way]))
+  }
+
+  acts = routes.map(route => (route, perform(turns, route)))
+  acts.min_by(((route, throws)) => (throws.size, route)) else panic("the patterns connect")
+}
+
+fn perform(turns: [Turn], route: [Way]) -> List<Int> {
+  var throws = List<Int>(), beat = 0
+  for at, (own, rounds) in turns {
+    (exit, entry, extra) = route.get(at) else (0, 0, [])
+    var left = if rounds is some(count) {
+      count * own.size
+    } else {
+      (own + [own.size]).max() else 0
+    }
+
+    while left > 0 or beat != exit {
+      throws.push(own[beat])
+      beat = (beat + 1) % own.size
+      left -= 1
+    }
+
+    throws.extend(extra)
+    beat = entry
+  }
+
+  throws
+}
