@@ -2,7 +2,7 @@
 
 use crate::Result;
 use std::collections::HashMap;
-use stet_siteswap::{write_throws, Collision, Routine, Unjugglable};
+use stet_siteswap::{part_letter, write_throws, Act, Collision, Routine, Unjugglable};
 
 /// Keeps a diagram within 80 columns.
 const BEATS_PER_LINE: usize = 36;
@@ -46,10 +46,7 @@ fn marks(width: usize, columns: impl Iterator<Item = usize>) -> String {
     String::from_iter(marks)
 }
 
-/// Draws a column for each beat, and a row for each ball with its throws. Extra throws have a `+`.
 pub fn routine(routine: &Routine) -> Result<String> {
-    let throws = routine.throws()?;
-    let digits = write_throws(&throws)?;
     let parts = [
         "A ".repeat(routine.opening.len()),
         "+ ".repeat(routine.way_in.throws.len()),
@@ -57,16 +54,34 @@ pub fn routine(routine: &Routine) -> Result<String> {
         "+ ".repeat(routine.way_out.throws.len()),
         "A ".repeat(routine.closing.len()),
     ];
+    beats(parts.concat(), &routine.throws()?)
+}
+
+pub fn act(act: &Act) -> Result<String> {
+    let mut parts = String::new();
+    for (at, stretch) in act.stretches.iter().enumerate() {
+        parts += &format!("{} ", part_letter(at)?).repeat(stretch.len());
+        if let Some(way) = act.transitions.get(at) {
+            parts += &"+ ".repeat(way.throws.len());
+        }
+    }
+    beats(parts, &act.throws()?)
+}
+
+/// Draws a column for each beat, and a row for each ball that's thrown. `parts` is the top row, with
+/// a pattern's letter for each of its throws and a `+` for each extra one.
+fn beats(parts: String, throws: &[u8]) -> Result<String> {
+    let digits = write_throws(throws)?;
     let hands = ["R ", "L "].into_iter().cycle().take(throws.len());
     let mut rows = vec![
-        ("pattern".to_string(), parts.concat()),
+        ("pattern".to_string(), parts),
         ("hand".to_string(), hands.collect()),
         (
             "throw".to_string(),
             digits.chars().flat_map(|digit| [digit, ' ']).collect(),
         ),
     ];
-    for (ball, flight) in flights(&throws, &digits).into_iter().enumerate() {
+    for (ball, flight) in flights(throws, &digits).into_iter().enumerate() {
         rows.push((format!("ball {}", ball + 1), flight));
     }
 

@@ -7,16 +7,22 @@ use std::error::Error;
 use std::fmt::Display;
 use std::io::{self, ErrorKind, Write};
 use std::process::ExitCode;
-use stet_siteswap::{plan_routine, stet, write_throws, Pattern, PatternParseFailure, Transition};
+use stet_siteswap::{
+    check_part_count, part_letter, plan_act, plan_routine, stet, write_throws, Act, Part, Pattern,
+    PatternParseFailure, Transition,
+};
 
 type Result<T> = std::result::Result<T, Box<dyn Error>>;
 
 const USAGE: &str = "\
 usage: animator check PATTERN
        animator routine FIRST SECOND HIGHEST_THROW
+       animator act HIGHEST_THROW PART PART...
        animator save @NAME PATTERN
        animator list
-A pattern is siteswap, such as 531, or a saved @NAME.";
+A pattern is siteswap, such as 531, or a saved @NAME.
+An act has 2 to 26 parts. Each is a pattern, and may end with a colon and
+1 to 999 rounds, as in 531:4 or @shower:6.";
 
 fn main() -> ExitCode {
     let args: Vec<String> = std::env::args_os()
@@ -26,6 +32,7 @@ fn main() -> ExitCode {
     let outcome = match args.iter().map(String::as_str).collect::<Vec<_>>()[..] {
         ["check", pattern] => check(pattern),
         ["routine", first, second, limit] => routine(first, second, limit),
+        ["act", limit, ref parts @ ..] => act(limit, parts),
         ["save", name, pattern] => save(name, pattern),
         ["list"] => list(),
         _ => return fail(USAGE, 2),
@@ -68,6 +75,22 @@ fn routine(first: &str, second: &str, limit: &str) -> Result<String> {
     ))
 }
 
+fn act(limit: &str, texts: &[&str]) -> Result<String> {
+    let limit = parse_limit(limit)?;
+    check_part_count(texts.len())?;
+    let (mut patterns, mut parts) = (Vec::new(), Vec::new());
+    for (at, text) in texts.iter().enumerate() {
+        // The letter has its own line, so that marks stay under the throws that collide.
+        let letter = part_letter(at)?;
+        let (pattern, part) =
+            parse_part(text).map_err(|error| format!("in part {letter}:\n{error}"))?;
+        patterns.push(pattern);
+        parts.push(part);
+    }
+    let act = plan_act(&parts.iter().collect::<Vec<_>>(), limit)?;
+    Ok(cue_sheet(&patterns, &act)? + &diagram::act(&act)?)
+}
+
 fn save(name: &str, text: &str) -> Result<String> {
     let pattern = parse(text)?;
     saved::save(name, &pattern.text()?)?;
@@ -77,6 +100,27 @@ fn save(name: &str, text: &str) -> Result<String> {
 fn list() -> Result<String> {
     let line = |name: &String| Ok(format!("{name} {}\n", saved::load(name)?));
     saved::names()?.iter().map(line).collect()
+}
+
+fn cue_sheet(patterns: &[Pattern], act: &Act) -> Result<String> {
+    let mut text = String::new();
+    let mut done = 0;
+    for (at, (pattern, stretch)) in patterns.iter().zip(&act.stretches).enumerate() {
+        let (letter, length) = (part_letter(at)?, beats(stretch.len()));
+        let (start, hand) = (done + 1, ['R', 'L'][done % 2]);
+        text += &format!("{letter}: {pattern} for {length}, from beat {start} ({hand})\n");
+        done += stretch.len();
+        if let Some(way) = act.transitions.get(at) {
+            let next = part_letter(at + 1)?;
+            text += &format!("{letter} to {next}: {}\n", directions(way, letter, next)?);
+            done += way.throws.len();
+        }
+    }
+    Ok(format!("{text}{} in all\n", beats(done)))
+}
+
+fn beats(count: usize) -> String {
+    format!("{count} {}", if count == 1 { "beat" } else { "beats" })
 }
 
 fn directions(way: &Transition, from: char, to: char) -> Result<String> {
@@ -107,6 +151,24 @@ fn summary(pattern: &Pattern) -> Result<String> {
     Ok(format!(
         "{pattern}: {balls} {noun}, highest throw {highest}"
     ))
+}
+
+/// Reads a pattern or a saved name, and the count after it if there's a colon.
+fn parse_part(text: &str) -> Result<(Pattern, Part)> {
+    let (pattern, rounds) = match text.split_once(':') {
+        Some((pattern, count)) => (parse(pattern)?, Some(parse_rounds(count)?)),
+        None => (parse(text)?, None),
+    };
+    let part = Part::new(&pattern, rounds)?;
+    Ok((pattern, part))
+}
+
+/// Reads digits, and leaves it to the library to say whether they're too few rounds or too many.
+fn parse_rounds(text: &str) -> Result<i64> {
+    match text.parse() {
+        Ok(rounds) if text.bytes().all(|byte| byte.is_ascii_digit()) => Ok(rounds),
+        _ => Err(format!("can't read {text:?} as its rounds: use a number from 1 to 999").into()),
+    }
 }
 
 fn parse(text: &str) -> Result<Pattern> {

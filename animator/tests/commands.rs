@@ -40,6 +40,8 @@ fn shows_its_usage() {
     let (code, _, error) = run(&["juggle"]);
     assert_eq!(code, 2);
     assert!(error.starts_with("usage: animator"));
+    assert!(error.contains("animator act HIGHEST_THROW PART PART...\n"));
+    assert_eq!(run(&["act"]), run(&["juggle"]));
 }
 
 #[test]
@@ -243,7 +245,13 @@ fn every_command_keeps_to_its_exit_codes_when_it_cannot_print() {
     let full = || fs::File::create("/dev/full").unwrap();
     let command = |line: &str| animator(&folder, &line.split(' ').collect::<Vec<_>>());
     let no_room = refused("can't print: No space left on device (os error 28)\n");
-    for line in ["check 3", "routine 3 51 5", "save @mine 531", "list"] {
+    for line in [
+        "check 3",
+        "routine 3 51 5",
+        "act 5 3 51",
+        "save @mine 531",
+        "list",
+    ] {
         assert_eq!(outcome_of(command(line).stdout(full())), no_room);
         assert_eq!(outcome_of(command(line).stdout(full()).stderr(full())).0, 1);
     }
