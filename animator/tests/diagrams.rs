@@ -1,12 +1,24 @@
-//! Reads the animator's diagrams back as a juggler would, and compares them with the routine that
-//! the library planned.
+//! Reads the animator's diagrams back as a juggler would, and compares them with the routine or
+//! the act that the library planned.
 
 mod common;
 
 use common::run;
-use stet_siteswap::{plan_routine, Pattern, Routine, Transition};
+use stet_siteswap::{plan_act, plan_routine, Part, Pattern, Routine, Transition};
 
 const DIGITS: &str = "0123456789abcdefghijklmnopqrstuvwxyz";
+
+/// The patterns of a family have the same number of balls.
+const FAMILIES: [&str; 8] = [
+    "0 00",
+    "1 20 0040 0000000000000000000000000000000000z",
+    "2 31 303 006 00000c",
+    "3 51 15 414 531 504 900 56400 000000l",
+    "5 91 97531 123456789 z000000",
+    "i z1 1z",
+    "y zx",
+    "z zz",
+];
 
 fn written(throws: &[u8]) -> String {
     let digit = |&height| char::from(DIGITS.as_bytes()[usize::from(height)]);
@@ -65,6 +77,21 @@ fn assert_balls_follow(throws: &[u8], rows: &[String]) {
     assert!(unclaimed.iter().all(|&height| height == 0));
 }
 
+/// Checks every character of a diagram, and returns how many balls have a row.
+fn assert_draws(diagram: &str, marks: Vec<char>, throws: &[u8]) -> usize {
+    assert!(diagram.lines().all(|line| line.len() <= 80));
+    let (labels, rows) = unwrapped(diagram);
+    let balls = (1..=rows.len() - 3).map(|ball| format!("ball {ball}"));
+    assert_eq!(labels[..3], ["pattern", "hand", "throw"]);
+    assert_eq!(labels[3..], balls.collect::<Vec<_>>());
+    assert_eq!(rows[0], spaced(marks.into_iter()));
+    let hand = |beat| if beat % 2 == 0 { 'R' } else { 'L' };
+    assert_eq!(rows[1], spaced((0..throws.len()).map(hand)));
+    assert_eq!(rows[2], spaced(written(throws).chars()));
+    assert_balls_follow(throws, &rows[3..]);
+    rows.len() - 3
+}
+
 fn directions(way: &Transition, from: &str, to: &str) -> String {
     let throws = match written(&way.throws).as_str() {
         "" => "no extra throws".to_string(),
@@ -104,32 +131,49 @@ fn assert_shows_routine(first: &str, second: &str) -> usize {
         format!("A is {first}, and B is {second}.\nWay in:  {way_in}\nWay out: {way_out}")
     );
 
-    assert!(diagram.lines().all(|line| line.len() <= 80));
-    let (labels, rows) = unwrapped(diagram);
-    let balls = (1..=patterns[0].balls().unwrap()).map(|ball| format!("ball {ball}"));
-    assert_eq!(labels[..3], ["pattern", "hand", "throw"]);
-    assert_eq!(labels[3..], balls.collect::<Vec<_>>());
-    assert_eq!(rows[0], spaced(marks.into_iter()));
-    let hand = |beat| if beat % 2 == 0 { 'R' } else { 'L' };
-    assert_eq!(rows[1], spaced((0..throws.len()).map(hand)));
-    assert_eq!(rows[2], spaced(written(&throws).chars()));
-    assert_balls_follow(&throws, &rows[3..]);
+    let balls = assert_draws(diagram, marks, &throws);
+    assert_eq!(balls, patterns[0].balls().unwrap());
     throws.len()
+}
+
+/// Checks every character that's printed for an act.
+fn assert_shows_act(typed: &[(&str, Option<i64>)]) {
+    println!("act {typed:?}");
+    let part = |&(text, rounds)| Part::new(&Pattern::parse(text).unwrap(), rounds).unwrap();
+    let parts: Vec<Part> = typed.iter().map(part).collect();
+    let act = plan_act(&parts.iter().collect::<Vec<_>>(), 35).unwrap();
+
+    let letter = |at: usize| char::from(b'A' + at as u8);
+    let mut args = vec!["act".to_string(), "z".to_string()];
+    let (mut cues, mut marks, mut throws) = (String::new(), Vec::new(), Vec::new());
+    for (at, (text, rounds)) in typed.iter().enumerate() {
+        args.push(rounds.map_or(text.to_string(), |count| format!("{text}:{count}")));
+        let to = letter(at).to_string();
+        if at > 0 {
+            let (from, way) = (letter(at - 1).to_string(), &act.transitions[at - 1]);
+            cues += &format!("{from} to {to}: {}\n", directions(way, &from, &to));
+            throws.extend(&way.throws);
+            marks.resize(throws.len(), '+');
+        }
+        let (length, start) = (act.stretches[at].len(), throws.len() + 1);
+        let plural = if length > 1 { "s" } else { "" };
+        let hand = if start % 2 == 1 { 'R' } else { 'L' };
+        cues += &format!("{to}: {text} for {length} beat{plural}, from beat {start} ({hand})\n");
+        throws.extend(&act.stretches[at]);
+        marks.resize(throws.len(), letter(at));
+    }
+
+    let (code, text, error) = run(&args.iter().map(String::as_str).collect::<Vec<_>>());
+    assert_eq!((code, error.as_str()), (0, ""));
+    let (heading, diagram) = text.split_once("\n\n").unwrap();
+    assert_eq!(heading, format!("{cues}{} beats in all", throws.len()));
+    let balls = Pattern::parse(typed[0].0).unwrap().balls().unwrap();
+    assert!(assert_draws(diagram, marks, &throws) <= balls);
 }
 
 #[test]
 fn shows_the_routine_between_any_two_of_a_family() {
-    let families = [
-        "0 00",
-        "1 20 0040 0000000000000000000000000000000000z",
-        "2 31 303 006 00000c",
-        "3 51 15 414 531 504 900 56400 000000l",
-        "5 91 97531 123456789 z000000",
-        "i z1 1z",
-        "y zx",
-        "z zz",
-    ];
-    for family in families {
+    for family in FAMILIES {
         for first in family.split(' ') {
             for second in family.split(' ') {
                 assert_shows_routine(first, second);
@@ -149,4 +193,26 @@ fn shows_a_routine_wherever_its_blocks_end() {
 #[test]
 fn shows_a_routine_of_thousands_of_throws() {
     assert_shows_routine(&"z000000".repeat(700), &"97531".repeat(1000));
+}
+
+#[test]
+fn shows_a_short_act_of_any_two_of_a_family() {
+    for family in FAMILIES {
+        for first in family.split(' ') {
+            for second in family.split(' ') {
+                assert_shows_act(&[(first, Some(1)), (second, Some(1))]);
+            }
+        }
+    }
+}
+
+#[test]
+fn shows_an_act_of_26_parts() {
+    for family in FAMILIES {
+        let counts = [Some(1), None, Some(2), Some(999), None]
+            .into_iter()
+            .cycle();
+        let parts: Vec<_> = family.split(' ').cycle().zip(counts).take(26).collect();
+        assert_shows_act(&parts);
+    }
 }
