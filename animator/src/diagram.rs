@@ -2,6 +2,7 @@
 
 use crate::Result;
 use std::collections::HashMap;
+use std::fmt;
 use stet_siteswap::{part_letter, write_throws, Act, Collision, Routine, Unjugglable};
 
 /// Keeps a diagram within 80 columns.
@@ -46,75 +47,98 @@ fn marks(width: usize, columns: impl Iterator<Item = usize>) -> String {
     String::from_iter(marks)
 }
 
-pub fn routine(routine: &Routine) -> Result<String> {
+pub fn routine(routine: &Routine) -> Result<Diagram> {
     let parts = [
-        "A ".repeat(routine.opening.len()),
-        "+ ".repeat(routine.way_in.throws.len()),
-        "B ".repeat(routine.middle.len()),
-        "+ ".repeat(routine.way_out.throws.len()),
-        "A ".repeat(routine.closing.len()),
+        "A".repeat(routine.opening.len()),
+        "+".repeat(routine.way_in.throws.len()),
+        "B".repeat(routine.middle.len()),
+        "+".repeat(routine.way_out.throws.len()),
+        "A".repeat(routine.closing.len()),
     ];
-    beats(parts.concat(), &routine.throws()?)
+    Diagram::new(parts.concat(), &routine.throws()?)
 }
 
-pub fn act(act: &Act) -> Result<String> {
+pub fn act(act: &Act) -> Result<Diagram> {
     let mut parts = String::new();
     for (at, stretch) in act.stretches.iter().enumerate() {
-        parts += &format!("{} ", part_letter(at)?).repeat(stretch.len());
+        parts += &part_letter(at)?.to_string().repeat(stretch.len());
         if let Some(way) = act.transitions.get(at) {
-            parts += &"+ ".repeat(way.throws.len());
+            parts += &"+".repeat(way.throws.len());
         }
     }
-    beats(parts, &act.throws()?)
+    Diagram::new(parts, &act.throws()?)
 }
 
-/// Draws a column for each beat, and a row for each ball that's thrown. `parts` is the top row, with
-/// a pattern's letter for each of its throws and a `+` for each extra one.
-fn beats(parts: String, throws: &[u8]) -> Result<String> {
-    let digits = write_throws(throws)?;
-    let hands = ["R ", "L "].into_iter().cycle().take(throws.len());
-    let mut rows = vec![
-        ("pattern".to_string(), parts),
-        ("hand".to_string(), hands.collect()),
-        (
-            "throw".to_string(),
-            digits.chars().flat_map(|digit| [digit, ' ']).collect(),
-        ),
-    ];
-    for (ball, flight) in flights(throws, &digits).into_iter().enumerate() {
-        rows.push((format!("ball {}", ball + 1), flight));
-    }
-
-    let mut text = String::new();
-    for start in (0..throws.len()).step_by(BEATS_PER_LINE) {
-        let end = throws.len().min(start + BEATS_PER_LINE);
-        text.push('\n');
-        for (label, row) in &rows {
-            text += format!("{label:8}{}", &row[2 * start..2 * end]).trim_end();
-            text.push('\n');
-        }
-    }
-    Ok(text)
+/// A column for each beat, and a row for each ball that's thrown. It's drawn as it's printed, since
+/// the text for a long act wouldn't fit in memory.
+pub struct Diagram {
+    /// For each beat, its pattern's letter, or a `+` for an extra throw.
+    parts: String,
+    digits: String,
+    /// The ball that's thrown on each beat. There are at most 35.
+    balls: Vec<Option<u8>>,
+    /// The beat on which each ball is first thrown.
+    firsts: Vec<usize>,
 }
 
-/// Follows each ball from its first throw, with two characters for each beat.
-fn flights(throws: &[u8], digits: &str) -> Vec<String> {
-    let mut flights: Vec<String> = Vec::new();
-    let mut ball_landing_on = HashMap::new();
-    for (beat, (&height, digit)) in throws.iter().zip(digits.chars()).enumerate() {
-        let mut thrown = None;
-        if height > 0 {
-            let ball = ball_landing_on.remove(&beat).unwrap_or_else(|| {
-                flights.push("  ".repeat(beat));
-                flights.len() - 1
-            });
-            ball_landing_on.insert(beat + usize::from(height), ball);
-            thrown = Some(ball);
+impl Diagram {
+    /// Follows each ball from its first throw.
+    fn new(parts: String, throws: &[u8]) -> Result<Self> {
+        let (mut balls, mut firsts) = (vec![None; throws.len()], Vec::new());
+        let mut ball_landing_on = HashMap::new();
+        for (beat, &height) in throws.iter().enumerate() {
+            if height > 0 {
+                let ball = ball_landing_on.remove(&beat).unwrap_or_else(|| {
+                    firsts.push(beat);
+                    firsts.len() - 1
+                });
+                ball_landing_on.insert(beat + usize::from(height), ball);
+                balls[beat] = Some(u8::try_from(ball)?);
+            }
         }
-        for (ball, flight) in flights.iter_mut().enumerate() {
-            flight.push(if thrown == Some(ball) { digit } else { '-' });
-            flight.push('-');
-        }
+        let digits = write_throws(throws)?;
+        Ok(Self {
+            parts,
+            digits,
+            balls,
+            firsts,
+        })
     }
-    flights
+}
+
+impl fmt::Display for Diagram {
+    fn fmt(&self, out: &mut fmt::Formatter) -> fmt::Result {
+        let (parts, digits) = (self.parts.as_bytes(), self.digits.as_bytes());
+        for start in (0..digits.len()).step_by(BEATS_PER_LINE) {
+            let beats = start..digits.len().min(start + BEATS_PER_LINE);
+            writeln!(out)?;
+            row(
+                out,
+                "pattern",
+                beats.clone().map(|beat| [parts[beat], b' ']),
+            )?;
+            row(
+                out,
+                "hand",
+                beats.clone().map(|beat| [b"RL"[beat % 2], b' ']),
+            )?;
+            row(out, "throw", beats.clone().map(|beat| [digits[beat], b' ']))?;
+            for (ball, &first) in (0..).zip(&self.firsts) {
+                let flight = beats.clone().map(|beat| match self.balls[beat] {
+                    Some(thrown) if thrown == ball => [digits[beat], b'-'],
+                    _ if beat < first => *b"  ",
+                    _ => *b"--",
+                });
+                row(out, &format!("ball {}", ball + 1), flight)?;
+            }
+        }
+        Ok(())
+    }
+}
+
+/// Writes one line of a diagram, with two characters for each beat.
+fn row(out: &mut fmt::Formatter, label: &str, cells: impl Iterator<Item = [u8; 2]>) -> fmt::Result {
+    let mut line = format!("{label:8}");
+    line.extend(cells.flatten().map(char::from));
+    writeln!(out, "{}", line.trim_end())
 }

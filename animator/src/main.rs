@@ -5,7 +5,7 @@ mod saved;
 
 use std::error::Error;
 use std::fmt::Display;
-use std::io::{self, ErrorKind, Write};
+use std::io::{self, BufWriter, ErrorKind, Write};
 use std::process::ExitCode;
 use stet_siteswap::{
     check_part_count, part_letter, plan_act, plan_routine, stet, write_throws, Act, Part, Pattern,
@@ -37,16 +37,16 @@ fn main() -> ExitCode {
         ["list"] => list(),
         _ => return fail(USAGE, 2),
     };
-    match outcome.and_then(|report| print(&report)) {
+    match outcome {
         Ok(()) => ExitCode::SUCCESS,
         Err(error) => fail(error, 1),
     }
 }
 
 /// A reader that stops early, as `head` does, isn't a failure.
-fn print(report: &str) -> Result<()> {
-    let mut out = io::stdout();
-    match out.write_all(report.as_bytes()).and_then(|()| out.flush()) {
+fn print(report: impl Display) -> Result<()> {
+    let mut out = BufWriter::new(io::stdout());
+    match write!(out, "{report}").and_then(|()| out.flush()) {
         Err(error) if error.kind() != ErrorKind::BrokenPipe => {
             Err(format!("can't print: {error}").into())
         }
@@ -60,14 +60,14 @@ fn fail(message: impl Display, code: u8) -> ExitCode {
     ExitCode::from(code)
 }
 
-fn check(text: &str) -> Result<String> {
-    Ok(format!("{}\n", summary(&parse(text)?)?))
+fn check(text: &str) -> Result<()> {
+    print(format!("{}\n", summary(&parse(text)?)?))
 }
 
-fn routine(first: &str, second: &str, limit: &str) -> Result<String> {
+fn routine(first: &str, second: &str, limit: &str) -> Result<()> {
     let (first, second) = (parse(first)?, parse(second)?);
     let routine = plan_routine(&first, &second, parse_limit(limit)?)?;
-    Ok(format!(
+    print(format_args!(
         "A is {first}, and B is {second}.\nWay in:  {}\nWay out: {}\n{}",
         directions(&routine.way_in, 'A', 'B')?,
         directions(&routine.way_out, 'B', 'A')?,
@@ -75,7 +75,7 @@ fn routine(first: &str, second: &str, limit: &str) -> Result<String> {
     ))
 }
 
-fn act(limit: &str, texts: &[&str]) -> Result<String> {
+fn act(limit: &str, texts: &[&str]) -> Result<()> {
     let limit = parse_limit(limit)?;
     check_part_count(texts.len())?;
     let (mut patterns, mut parts) = (Vec::new(), Vec::new());
@@ -88,18 +88,20 @@ fn act(limit: &str, texts: &[&str]) -> Result<String> {
         parts.push(part);
     }
     let act = plan_act(&parts.iter().collect::<Vec<_>>(), limit)?;
-    Ok(cue_sheet(&patterns, &act)? + &diagram::act(&act)?)
+    let (cues, diagram) = (cue_sheet(&patterns, &act)?, diagram::act(&act)?);
+    print(format_args!("{cues}{diagram}"))
 }
 
-fn save(name: &str, text: &str) -> Result<String> {
+fn save(name: &str, text: &str) -> Result<()> {
     let pattern = parse(text)?;
     saved::save(name, &pattern.text()?)?;
-    Ok(format!("saved {pattern} as {name}\n"))
+    print(format!("saved {pattern} as {name}\n"))
 }
 
-fn list() -> Result<String> {
+fn list() -> Result<()> {
     let line = |name: &String| Ok(format!("{name} {}\n", saved::load(name)?));
-    saved::names()?.iter().map(line).collect()
+    let lines: Result<String> = saved::names()?.iter().map(line).collect();
+    print(lines?)
 }
 
 fn cue_sheet(patterns: &[Pattern], act: &Act) -> Result<String> {

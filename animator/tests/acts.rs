@@ -158,3 +158,13 @@ fn names_the_part_with_a_bad_count() {
         assert_eq!(act(&format!("5 3 3:{count}")), refused(&expected));
     }
 }
+
+#[test]
+fn prints_the_longest_act_of_100_throw_patterns() {
+    let parts = format!(" {}:999 {}:999", "51".repeat(50), "3".repeat(100));
+    let (cues, throws) = planned(&format!("5{}", parts.repeat(13)));
+    // Each of the 25 transitions is one throw, and no part has to wait for its exit.
+    assert!(cues.ends_with("\n2597425 beats in all"));
+    let (shower, cascade) = ("51".repeat(49_950), "3".repeat(99_900));
+    assert!(throws == vec![format!("{shower}2{cascade}"); 13].join("4"));
+}
