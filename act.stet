@@ -1,8 +1,11 @@
 // An act is a string of patterns, each thrown for some rounds, with transitions between them.
 
+part proofs/act
+
+import ./catches { Catches, after_throws, is_due, one_after_another }
 import ./notation { Height }
-import ./pattern { Pattern, Rounds }
-import ./transition { Transition }
+import ./pattern { Pattern, Rounds, is_stretch }
+import ./transition { Transition, is_shortest }
 
 // One pattern of an act, and how many rounds it lasts at least, if she said.
 pub type Part { pub readonly pattern: Pattern, pub readonly rounds: Rounds? }
@@ -16,6 +19,13 @@ BadRounds is Shown {
 
 // Without a count, a part lasts a whole round at least, and until every ball has been thrown.
 export fn Part.new(pattern: Pattern, rounds: Int?) -> Part fails BadRounds {
+  claim never panics
+  claim if rounds is some(given) and not (1 <= given <= 999) {
+    fails BadRounds { rounds: shown } and shown == given
+  } else {
+    succeeds and identical(result.pattern, pattern) and result.rounds == rounds
+  }
+
   count = rounds else return Part { pattern, rounds: none }
   Part { pattern, rounds: Rounds.of(count) else fail BadRounds { rounds: count } }
 }
@@ -28,9 +38,63 @@ pub data Act {
   transitions: List<Transition>,
 } where stretches.size == transitions.size + 1
 
-// Builds the act that joins the parts by these transitions. It starts on the first part's first
-// throw, and ends with a round of the last.
+// The beat at which a part is entered. An act starts on the first part's first throw.
+pub spec fn entry_of(transitions: [Transition], at: Int) -> Int {
+  if 0 < at <= transitions.size { transitions[at - 1].entry } else { 0 }
+}
+
+// The beat before which a part is left. An act ends with a round of the last part.
+pub spec fn exit_of(transitions: [Transition], at: Int) -> Int {
+  if 0 <= at < transitions.size { transitions[at].exit } else { 0 }
+}
+
+// The throws between a part and the next, if there is one.
+pub spec fn extra_throws(transitions: [Transition], at: Int) -> [Height] {
+  if 0 <= at < transitions.size { transitions[at].throws } else { [] }
+}
+
+// The throws of the first `count` parts, each followed by its transition.
+pub spec fn throws_before(act: Act, count: Int) -> [Height] {
+  if not (0 < count <= act.stretches.size) { return [] }
+  throws_before(act, count - 1)
+    + act.stretches[count - 1]
+    + extra_throws(act.transitions, count - 1)
+}
+
+pub spec fn throws_of(act: Act) -> [Height] { throws_before(act, act.stretches.size) }
+
+// One transition leads from each part into the next, and none could be shorter.
+pub spec fn are_shortest(parts: [Part], transitions: [Transition]) -> Bool {
+  parts.size == transitions.size + 1
+    and every at, way in transitions { is_shortest(parts[at].pattern, way, parts[at + 1].pattern) }
+}
+
+// Each part has its own throws from its entry, for its rounds and then until its exit comes up.
+pub spec fn has_stretches(parts: [Part], act: Act) -> Bool {
+  parts.size == act.stretches.size and every at, own in act.stretches {
+    is_stretch(
+      parts[at].pattern,
+      entry_of(act.transitions, at),
+      own,
+      exit_of(act.transitions, at),
+      parts[at].rounds,
+    )
+  }
+}
+
+// No two throws land on one beat, where a 0 lands on its own.
+pub spec fn land_apart(throws: [Height]) -> Bool {
+  every i in 0..throws.size {
+    every j in 0..i { i + throws[i] != j + throws[j] }
+  }
+}
+
+// Builds the act that joins the parts by these transitions.
 pub fn Act.of(parts: [Part], transitions: [Transition]) -> Act {
+  proved require are_shortest(parts, transitions)
+  claim result.transitions == transitions and has_stretches(parts, result)
+  claim follows_states(parts, result)
+
   stretches = List.filled_by(parts.size, at => {
     start = if at > 0 { transitions[at - 1].entry } else { 0 }
     end = if at < transitions.size { transitions[at].exit } else { 0 }
@@ -42,10 +106,16 @@ pub fn Act.of(parts: [Part], transitions: [Transition]) -> Act {
 
 // Every throw of the act, in order. Unlike a routine, it may not be repeatable as a pattern.
 export fn Act.throws(self) -> List<Height> {
-  var throws = copy @stretches[0]
-  for at, way in @transitions {
-    throws.extend(way.throws)
-    throws.extend(@stretches[at + 1])
+  claim never panics
+  claim terminates
+  claim result == throws_of(self)
+
+  var throws = List<Height>()
+  for at, own in @stretches {
+    invariant throws == throws_before(self, at)
+
+    throws.extend(own)
+    if at < @transitions.size { throws.extend(@transitions[at].throws) }
   }
 
   throws

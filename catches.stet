@@ -34,6 +34,17 @@ pub spec fn after_throws(start: Catches, throws: [Height]) -> Catches? {
   if can_throw(before, last) { after_throw(before, last) } else { none }
 }
 
+pub proof fn one_after_another(start: Catches, earlier: [Height], later: [Height]) {
+  claim after_throws(start, earlier + later)
+    == if after_throws(start, earlier) is some(between) {
+      after_throws(between, later)
+    } else {
+      none
+    }
+
+  if later.size > 0 { one_after_another(start, earlier, later[..later.size - 1]) }
+}
+
 // Each throw can be made from its state, and leads to the next. The last leads back to the first.
 pub spec fn is_cycle(throws: [Height], states: [Catches]) -> Bool {
   states.size == throws.size and every at in 0..throws.size {

@@ -4,19 +4,48 @@
 // from the last part, finding the best way to finish from each beat of each, and then follows those
 // choices forward from the first throw.
 
-import ./act { Part }
+part proofs/choices
+
+import ./act { Part, are_shortest }
 import ./catches { Beats }
 import ./pattern { Pattern }
-import ./transition { Transition, can_join }
+import ./transition { Transition, can_join, is_fewest, is_shortest }
 
 // The best way to carry on after entering a part at some beat: leave it at `exit`, make `extra`
 // throws, and enter the next part at `entry`. The act then ends `beats` after the part began.
 data Choice { beats: Int, exit: Size, extra: Beats, entry: Size }
 
+// She can plan an act of these parts, if they're within her limit.
+spec fn can_plan(parts: [Part]) -> Bool {
+  1 <= parts.size <= 26
+    and every other in parts { other.pattern.balls() == parts[0].pattern.balls() }
+}
+
 pub fn best_transitions(parts: [Part]) -> List<Transition> {
+  proved require can_plan(parts)
+  claim never panics
+  claim terminates
+  claim are_shortest(parts, result)
+  claim every at, way in result {
+    every height in way.throws {
+      height <= max(parts[at].pattern.highest_throw(), parts[at + 1].pattern.highest_throw())
+    }
+  }
+
   tables = choices_by_part(parts)
   var transitions = List<Transition>(), start = 0
   for at in 0..parts.size - 1 {
+    invariant transitions.size == at and 0 <= start < tables[at].size
+    invariant every done, way in transitions {
+      is_shortest(parts[done].pattern, way, parts[done + 1].pattern)
+    }
+
+    invariant every done, way in transitions {
+      every height in way.throws {
+        height <= max(parts[done].pattern.highest_throw(), parts[done + 1].pattern.highest_throw())
+      }
+    }
+
     choice = tables[at][start]
     (from, to) = (parts[at].pattern, parts[at + 1].pattern)
     transitions.push(transition.join(from, choice.exit, to, choice.entry, choice.extra))
@@ -28,10 +57,18 @@ pub fn best_transitions(parts: [Part]) -> List<Transition> {
 
 // For each part, the choice for each beat at which it might be entered.
 fn choices_by_part(parts: [Part]) -> List<List<Choice>> {
+  proved require can_plan(parts)
+  claim never panics
+  claim terminates
+  claim are_tables_from(parts, result, 0)
+
   last = parts.size - 1
   var tables = List.filled(parts.size, List<Choice>())
   tables[last] = endings(parts[last])
   for at in reverse 0..last {
+    invariant are_tables_from(parts, tables, at)
+    invariant fits(tables[at], parts.size - at)
+
     tables[at] = best_choices(parts[at], parts[at + 1].pattern, tables[at + 1])
   }
 
@@ -40,6 +77,9 @@ fn choices_by_part(parts: [Part]) -> List<List<Choice>> {
 
 // The last part has no choice but to finish its round.
 fn endings(last: Part) -> List<Choice> {
+  claim never panics
+  claim is_ending(last, result) and fits(result, 1)
+
   period = last.pattern.heights.size
   least = last.pattern.least_beats(last.rounds)
   List.filled_by(period, start => {
@@ -49,17 +89,37 @@ fn endings(last: Part) -> List<Choice> {
 
 // `later` has the choices for the next part, whose pattern is `to`.
 fn best_choices(from: Part, to: Pattern, later: [Choice]) -> List<Choice> {
+  proved require from.pattern.balls() == to.balls() and later.size == to.states.size
+  proved require fits(later, 25)
+  claim never panics
+  claim terminates
+  claim is_table(from, to, later, result)
+  claim every count in 0..=25 {
+    if fits(later, count) { fits(result, count + 1) }
+  }
+
   period = from.pattern.heights.size
   least = from.pattern.least_beats(from.rounds)
-  extra = Beats(transition.shortest(from.pattern, to).throws.size)
+  extra = transition.fewest_throws(from.pattern, to)
   entries = List.filled_by(period, exit => best_entry(from.pattern, exit, to, extra, later))
-  List.filled_by(period, start => best_exit(start, least, extra, entries, later))
+  choices = List.filled_by(period, start => best_exit(start, least, extra, entries, later))
+  prove every start, choice in choices { is_best_choice(from, to, later, start, choice) } by {
+    best_of_best(from, to, extra, entries, later, start, choice)
+  }
+
+  choices
 }
 
 // Of the entries that `extra` throws can reach from this exit, the earliest that finishes soonest.
 fn best_entry(from: Pattern, exit: Size, to: Pattern, extra: Beats, later: [Choice]) -> Size? {
+  require exit < from.states.size, later.size == to.states.size
+  claim never panics
+  claim is_best_entry(from, exit, to, extra, later, later.size, result)
+
   var best: Size? = none
   for entry, rest in later {
+    invariant is_best_entry(from, exit, to, extra, later, entry, best)
+
     if not can_join(from, exit, to, entry, extra) { continue }
     if best is some(known) and later[known].beats <= rest.beats { continue }
     best = entry
@@ -70,8 +130,19 @@ fn best_entry(from: Pattern, exit: Size, to: Pattern, extra: Beats, later: [Choi
 
 // Of the exits that lead to an entry, the earliest that finishes soonest.
 fn best_exit(start: Size, least: Int, extra: Beats, entries: [Size?], later: [Choice]) -> Choice {
+  proved require start < entries.size and 0 <= least <= 999 << 48 and fits(later, 25)
+  proved require every reached in entries {
+    if reached is some(entry) { entry < later.size }
+  }
+
+  proved require any reached in entries { reached is not none }
+  claim never panics
+  claim is_best_exit(start, least, extra, entries, later, entries.size, result)
+
   var best: Choice? = none
   for exit, reached in entries {
+    invariant is_best_exit(start, least, extra, entries, later, exit, best)
+
     entry = reached else continue
     beats = stretch_size(entries.size, least, start, exit) + extra + later[entry].beats
     if best is some(known) and known.beats <= beats { continue }

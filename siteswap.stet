@@ -5,8 +5,8 @@
 
 part proofs/routine
 
-import ./act { Act, Part }
-import ./catches { Catches, after_throws }
+import ./act { Act, Part, are_shortest, has_stretches, land_apart, throws_of }
+import ./catches { Catches, after_throws, one_after_another }
 import ./choices
 import ./collisions { is_jugglable }
 import ./notation { Height }
@@ -158,6 +158,8 @@ export fn part_letter(at: Position) -> Char { Char(u8('A' + at)) }
 // Refuses a number of parts as `plan_act` would. A caller that names parts by their letters as it
 // reads them can ask this first.
 export fn check_part_count(count: Size) fails NoAct {
+  claim fails == (count < 2 or count > 26)
+
   if count < 2 { fail :too_few_parts(count) }
   if count > 26 { fail :too_many_parts(count) }
 }
@@ -165,6 +167,43 @@ export fn check_part_count(count: Size) fails NoAct {
 // Plans an act of these parts in this order, with the shortest transitions, the fewest beats in all
 // and no throw above `limit`.
 export fn plan_act(parts: [Part], limit: Int) -> Act fails NoAct {
+  // She gets an act unless there's a true reason why not, and is told of the first.
+  claim never panics
+  claim terminates
+  claim if parts.size < 2 {
+    fails :too_few_parts(count) and count == parts.size
+  } else if parts.size > 26 {
+    fails :too_many_parts(count) and count == parts.size
+  } else if parts.find_where(it => it.pattern.balls() != parts[0].pattern.balls()) is some(odd) {
+    fails :different_balls(at, own, first)
+      and at == odd
+      and own == parts[odd].pattern.balls()
+      and first == parts[0].pattern.balls()
+  } else if parts.find_where(it => it.pattern.heights.any(own => own > limit)) is some(high) {
+    fails :too_high(at, height, allowed)
+      and at == high
+      and height == parts[high].pattern.heights.max()
+      and allowed == limit
+  } else {
+    succeeds
+  }
+
+  // It can be juggled from the first pattern's first beat to the last's, within her limit.
+  claim if succeeds {
+    after_throws(parts[0].pattern.states[0], result.throws())
+      == parts[parts.size - 1].pattern.states[0]
+  }
+
+  claim if succeeds { land_apart(result.throws()) }
+  claim if succeeds {
+    every height in result.throws() { height <= limit }
+  }
+
+  // It's her patterns in her order, with only shortest transitions between them.
+  claim if succeeds {
+    has_stretches(parts, result) and are_shortest(parts, result.transitions)
+  }
+
   check_part_count(parts.size)
   balls = parts[0].pattern.balls()
   if parts.find_where(other => other.pattern.balls() != balls) is some(at) {
@@ -175,5 +214,8 @@ export fn plan_act(parts: [Part], limit: Int) -> Act fails NoAct {
     fail :too_high(at, parts[at].pattern.highest_throw(), limit)
   }
 
-  Act.of(parts, choices.best_transitions(parts))
+  planned = Act.of(parts, choices.best_transitions(parts))
+  proof act.can_be_juggled(parts, planned)
+  proof act.stays_within(planned, limit, parts.size)
+  planned
 }

@@ -37,6 +37,13 @@ pub spec fn is_shortest(from: Pattern, way: Transition, to: Pattern) -> Bool {
   }
 }
 
+// No fewer than `count` throws join the patterns.
+pub spec fn is_fewest(from: Pattern, to: Pattern, count: Int) -> Bool {
+  every other: Transition {
+    if joins(from, other.exit, other.throws, to, other.entry) { other.throws.size >= count }
+  }
+}
+
 // Where the two first differ, `throws` has the lower throw.
 pub spec fn is_lower_first(throws: [Height], other: [Height]) -> Bool {
   every at in 0..min(throws.size, other.size) {
@@ -65,7 +72,7 @@ pub fn shortest(from: Pattern, to: Pattern) -> Transition {
   proved require from.balls() == to.balls()
   claim never panics
   claim terminates
-  claim is_shortest(from, result, to)
+  claim is_shortest(from, result, to) and result.throws.size <= 35
   claim wins_ties(from, result, to)
   claim every height in result.throws { height <= max(from.highest_throw(), to.highest_throw()) }
 
@@ -96,12 +103,39 @@ pub fn shortest(from: Pattern, to: Pattern) -> Transition {
 
 // Whether `count` throws can lead from beat `exit` of one pattern to beat `entry` of the other.
 pub fn can_join(from: Pattern, exit: Size, to: Pattern, entry: Size, count: Beats) -> Bool {
+  require exit < from.states.size, entry < to.states.size
+
   can_reach(from.states[exit], to.states[entry], count)
 }
 
 // The lowest `count` throws that lead between those beats.
 pub fn join(from: Pattern, exit: Size, to: Pattern, entry: Size, count: Beats) -> Transition {
+  require exit < from.states.size, entry < to.states.size
+  proved require from.balls() == to.balls() and can_join(from, exit, to, entry, count)
+  claim result.exit == exit and result.entry == entry and result.throws.size == count
+  claim joins(from, exit, result.throws, to, entry)
+  claim every height in result.throws { height <= max(from.highest_throw(), to.highest_throw()) }
+
+  spec highest = max(from.highest_throw(), to.highest_throw())
+  proof lands_within(from, exit, highest)
+  proof lands_within(to, entry, highest)
   Transition { exit, throws: bridge(from.states[exit], to.states[entry], count), entry }
+}
+
+// How many throws the shortest transitions have.
+pub fn fewest_throws(from: Pattern, to: Pattern) -> Beats {
+  proved require from.balls() == to.balls()
+  claim never panics
+  claim terminates
+  claim is_fewest(from, to, result)
+  claim any exit in 0..from.states.size {
+    any entry in 0..to.states.size { can_join(from, exit, to, entry, result) }
+  }
+
+  way = shortest(from, to)
+  proof balls_stay_in_the_air(from.states[way.exit], way.throws)
+  prove can_join(from, way.exit, to, way.entry, way.throws.size)
+  Beats(way.throws.size)
 }
 
 fn can_reach(start: Catches, goal: Catches, count: Beats) -> Bool { (start >> count) & ~goal == 0 }

@@ -2,17 +2,6 @@
 
 part of siteswap
 
-proof fn one_after_another(start: Catches, earlier: [Height], later: [Height]) {
-  claim after_throws(start, earlier + later)
-    == if after_throws(start, earlier) is some(between) {
-      after_throws(between, later)
-    } else {
-      none
-    }
-
-  if later.size > 0 { one_after_another(start, earlier, later[..later.size - 1]) }
-}
-
 proof fn parts_form_a_loop(start: Catches, routine: Routine) {
   require after_throws(start, routine.opening) is some(a)
     and after_throws(a, routine.way_in.throws) is some(b)

@@ -1,0 +1,156 @@
+// Why the choices make an act.
+
+part of choices
+
+// A list has at most 2^48 items, so this many parts can't overflow a count of beats.
+spec fn fits(choices: [Choice], parts: Int) -> Bool {
+  every choice in choices { 0 <= choice.beats <= parts * (1001 << 48) }
+}
+
+spec fn stretch_beats(period: Int, least: Int, start: Int, end: Int) -> Int {
+  claim if period > 0 { least <= result < least + period }
+
+  if period > 0 { least + (end - start - least).floor_mod(period) } else { 0 }
+}
+
+// It's the best of the first `count` entries.
+spec fn is_best_entry(
+  from: Pattern,
+  exit: Int,
+  to: Pattern,
+  extra: Beats,
+  later: [Choice],
+  count: Int,
+  best: Size?,
+) -> Bool {
+  0 <= exit < from.states.size
+    and count <= later.size
+    and later.size == to.states.size
+    and (if best is some(entry) { entry < count and can_join(from, exit, to, entry, extra) })
+    and every other in 0..count {
+      if can_join(from, exit, to, other, extra) {
+        best is some(entry) and (later[entry].beats, Int(entry)) <= (later[other].beats, other)
+      }
+    }
+}
+
+// It's the best of the first `count` exits.
+spec fn is_best_exit(
+  start: Int,
+  least: Int,
+  extra: Beats,
+  entries: [Size?],
+  later: [Choice],
+  count: Int,
+  best: Choice?,
+) -> Bool {
+  count <= entries.size
+    and (if best is some(choice) {
+      choice.exit < count
+        and entries[choice.exit] == choice.entry
+        and choice.extra == extra
+        and choice.beats
+          == stretch_beats(entries.size, least, start, choice.exit)
+            + extra
+            + beats_at(later, choice.entry)
+    })
+    and every exit in 0..count {
+      if entries[exit] is some(entry) {
+        best is some(choice)
+          and (choice.beats, Int(choice.exit))
+            <= (
+              stretch_beats(entries.size, least, start, exit) + extra + beats_at(later, entry),
+              exit,
+            )
+      }
+    }
+}
+
+spec fn beats_at(choices: [Choice], start: Int) -> Int {
+  if 0 <= start < choices.size { choices[start].beats } else { 0 }
+}
+
+spec fn part_beats(from: Part, start: Int, end: Int) -> Int {
+  stretch_beats(from.pattern.heights.size, from.pattern.least_beats(from.rounds), start, end)
+}
+
+spec fn is_best_choice(
+  from: Part,
+  to: Pattern,
+  later: [Choice],
+  start: Int,
+  choice: Choice,
+) -> Bool {
+  choice.exit < from.pattern.states.size
+    and choice.entry < to.states.size
+    and can_join(from.pattern, choice.exit, to, choice.entry, choice.extra)
+    and is_fewest(from.pattern, to, choice.extra)
+    and choice.beats
+      == part_beats(from, start, choice.exit) + choice.extra + beats_at(later, choice.entry)
+    and every exit in 0..from.pattern.states.size {
+      every entry in 0..to.states.size {
+        if can_join(from.pattern, exit, to, entry, choice.extra) {
+          (choice.beats, Int(choice.exit), Int(choice.entry))
+            <= (part_beats(from, start, exit) + choice.extra + beats_at(later, entry), exit, entry)
+        }
+      }
+    }
+}
+
+// The best exit, with its best entry, beats every other pair.
+proof fn best_of_best(
+  from: Part,
+  to: Pattern,
+  extra: Beats,
+  entries: [Size?],
+  later: [Choice],
+  start: Int,
+  choice: Choice,
+) {
+  require entries.size == from.pattern.states.size, is_fewest(from.pattern, to, extra)
+  require every exit, entry in entries {
+    is_best_entry(from.pattern, exit, to, extra, later, later.size, entry)
+  }
+
+  require is_best_exit(
+    start,
+    from.pattern.least_beats(from.rounds),
+    extra,
+    entries,
+    later,
+    entries.size,
+    choice,
+  )
+  claim is_best_choice(from, to, later, start, choice)
+
+  prove is_best_entry(from.pattern, choice.exit, to, extra, later, later.size, entries[choice.exit])
+  prove every exit in 0..from.pattern.states.size {
+    every entry in 0..to.states.size {
+      if can_join(from.pattern, exit, to, entry, extra) {
+        (choice.beats, Int(choice.exit), Int(choice.entry))
+          <= (part_beats(from, start, exit) + extra + beats_at(later, entry), exit, entry)
+      }
+    }
+  } by {
+    prove is_best_entry(from.pattern, exit, to, extra, later, later.size, entries[exit])
+  }
+}
+
+spec fn is_table(from: Part, to: Pattern, later: [Choice], choices: [Choice]) -> Bool {
+  choices.size == from.pattern.states.size
+    and every start, choice in choices { is_best_choice(from, to, later, start, choice) }
+}
+
+spec fn is_ending(last: Part, choices: [Choice]) -> Bool {
+  choices.size == last.pattern.states.size
+    and every start, choice in choices { choice.beats == part_beats(last, start, 0) }
+}
+
+spec fn are_tables_from(parts: [Part], tables: [List<Choice>], first: Int) -> Bool {
+  0 <= first < tables.size
+    and tables.size == parts.size
+    and is_ending(parts[parts.size - 1], tables[parts.size - 1])
+    and every at in first..parts.size - 1 {
+      is_table(parts[at], parts[at + 1].pattern, tables[at + 1], tables[at])
+    }
+}
