@@ -4,8 +4,8 @@ part proofs/act
 
 import ./catches { Catches, after_throws, is_due, one_after_another }
 import ./notation { Height }
-import ./pattern { Pattern, Rounds, is_stretch }
-import ./transition { Transition, is_shortest }
+import ./pattern { Pattern, Rounds, is_long_enough, is_stretch }
+import ./transition { Transition, is_shortest, wins_tie }
 
 // One pattern of an act, and how many rounds it lasts at least, if she said.
 pub type Part { pub readonly pattern: Pattern, pub readonly rounds: Rounds? }
@@ -79,6 +79,23 @@ pub spec fn has_stretches(parts: [Part], act: Act) -> Bool {
       exit_of(act.transitions, at),
       parts[at].rounds,
     )
+  }
+}
+
+// The act has shortest transitions, and each part lasts long enough to go from its entry to its
+// exit and make its rounds. It may go on for longer.
+pub spec fn is_allowed(parts: [Part], act: Act) -> Bool {
+  are_shortest(parts, act.transitions) and every at, own in act.stretches {
+    is_long_enough(parts[at].pattern, own.size, parts[at].rounds)
+      and (entry_of(act.transitions, at) + own.size) % parts[at].pattern.heights.size
+        == exit_of(act.transitions, at)
+  }
+}
+
+// Where the two first differ, `transitions` wins the tie.
+pub spec fn comes_first(transitions: [Transition], other: [Transition]) -> Bool {
+  every at in 0..min(transitions.size, other.size) {
+    if transitions[..at] == other[..at] { wins_tie(transitions[at], other[at]) }
   }
 }
 

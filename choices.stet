@@ -4,12 +4,16 @@
 // from the last part, finding the best way to finish from each beat of each, and then follows those
 // choices forward from the first throw.
 
-part proofs/choices
+part proofs/choices, proofs/fewest
 
-import ./act { Part, are_shortest }
+import ./act {
+  Act, Part, are_shortest, comes_first, entry_of, exit_of, extra_throws, has_stretches, is_allowed,
+  throws_before, throws_of,
+}
 import ./catches { Beats }
-import ./pattern { Pattern }
-import ./transition { Transition, can_join, is_fewest, is_shortest }
+import ./notation { Height }
+import ./pattern { Pattern, is_long_enough, is_stretch }
+import ./transition { Transition, can_join, is_fewest, is_lowest, is_shortest, wins_tie }
 
 // The best way to carry on after entering a part at some beat: leave it at `exit`, make `extra`
 // throws, and enter the next part at `entry`. The act then ends `beats` after the part began.
@@ -25,7 +29,7 @@ pub fn best_transitions(parts: [Part]) -> List<Transition> {
   proved require can_plan(parts)
   claim never panics
   claim terminates
-  claim are_shortest(parts, result)
+  claim are_shortest(parts, result) and is_best_route(parts, result)
   claim every at, way in result {
     every height in way.throws {
       height <= max(parts[at].pattern.highest_throw(), parts[at + 1].pattern.highest_throw())
@@ -36,6 +40,7 @@ pub fn best_transitions(parts: [Part]) -> List<Transition> {
   var transitions = List<Transition>(), start = 0
   for at in 0..parts.size - 1 {
     invariant transitions.size == at and 0 <= start < tables[at].size
+    invariant start == entry_of(transitions, at) and follows_choices(parts, tables, transitions)
     invariant every done, way in transitions {
       is_shortest(parts[done].pattern, way, parts[done + 1].pattern)
     }
@@ -52,6 +57,7 @@ pub fn best_transitions(parts: [Part]) -> List<Transition> {
     start = choice.entry
   }
 
+  proof choices_are_best(parts, tables, transitions)
   transitions
 }
 

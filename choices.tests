@@ -1,7 +1,5 @@
 import random
-import ./act { Act }
 import ./model { Turn, numbers }
-import ./notation { Height }
 
 // Plans an act such as "3:2 531", and puts a bar between its stretches and its transitions.
 fn written(typed: Str) -> Text {

@@ -5,7 +5,9 @@
 
 part proofs/routine
 
-import ./act { Act, Part, are_shortest, has_stretches, land_apart, throws_of }
+import ./act {
+  Act, Part, are_shortest, comes_first, has_stretches, is_allowed, land_apart, throws_of,
+}
 import ./catches { Catches, after_throws, one_after_another }
 import ./choices
 import ./collisions { is_jugglable }
@@ -204,6 +206,19 @@ export fn plan_act(parts: [Part], limit: Int) -> Act fails NoAct {
     has_stretches(parts, result) and are_shortest(parts, result.transitions)
   }
 
+  // No such act has fewer beats, and it wins the tie with any that has as many.
+  claim if succeeds { is_allowed(parts, result) }
+  claim if succeeds {
+    every other: Act {
+      if is_allowed(parts, other) {
+        throws_of(other).size >= result.throws().size
+          and if throws_of(other).size == result.throws().size {
+            comes_first(result.transitions, other.transitions)
+          }
+      }
+    }
+  }
+
   check_part_count(parts.size)
   balls = parts[0].pattern.balls()
   if parts.find_where(other => other.pattern.balls() != balls) is some(at) {
@@ -217,5 +232,6 @@ export fn plan_act(parts: [Part], limit: Int) -> Act fails NoAct {
   planned = Act.of(parts, choices.best_transitions(parts))
   proof act.can_be_juggled(parts, planned)
   proof act.stays_within(planned, limit, parts.size)
+  proof choices.no_act_is_better(parts, planned)
   planned
 }

@@ -51,19 +51,32 @@ pub spec fn is_lower_first(throws: [Height], other: [Height]) -> Bool {
   }
 }
 
-// Among the ways of its length, this has the earliest exit, then the earliest entry, and then the
-// lowest throw on each beat in turn.
+// The earlier exit wins, then the earlier entry, and then the lower throw on each beat in turn.
+pub spec fn wins_tie(way: Transition, other: Transition) -> Bool {
+  if way.exit != other.exit {
+    way.exit < other.exit
+  } else if way.entry != other.entry {
+    way.entry < other.entry
+  } else {
+    is_lower_first(way.throws, other.throws)
+  }
+}
+
+// It wins against every way of its length.
 pub spec fn wins_ties(from: Pattern, way: Transition, to: Pattern) -> Bool {
   every other: Transition {
     if joins(from, other.exit, other.throws, to, other.entry)
         and other.throws.size == way.throws.size {
-      if way.exit != other.exit {
-        way.exit < other.exit
-      } else if way.entry != other.entry {
-        way.entry < other.entry
-      } else {
-        is_lower_first(way.throws, other.throws)
-      }
+      wins_tie(way, other)
+    }
+  }
+}
+
+// No other way of its length between the same two beats has lower throws.
+pub spec fn is_lowest(from: Pattern, way: Transition, to: Pattern) -> Bool {
+  every other: Transition {
+    if joins(from, way.exit, other.throws, to, way.entry) and other.throws.size == way.throws.size {
+      is_lower_first(way.throws, other.throws)
     }
   }
 }
@@ -113,13 +126,15 @@ pub fn join(from: Pattern, exit: Size, to: Pattern, entry: Size, count: Beats) -
   require exit < from.states.size, entry < to.states.size
   proved require from.balls() == to.balls() and can_join(from, exit, to, entry, count)
   claim result.exit == exit and result.entry == entry and result.throws.size == count
-  claim joins(from, exit, result.throws, to, entry)
+  claim joins(from, exit, result.throws, to, entry) and is_lowest(from, result, to)
   claim every height in result.throws { height <= max(from.highest_throw(), to.highest_throw()) }
 
   spec highest = max(from.highest_throw(), to.highest_throw())
   proof lands_within(from, exit, highest)
   proof lands_within(to, entry, highest)
-  Transition { exit, throws: bridge(from.states[exit], to.states[entry], count), entry }
+  way = Transition { exit, throws: bridge(from.states[exit], to.states[entry], count), entry }
+  proof bridge_is_lowest(from, way, to)
+  way
 }
 
 // How many throws the shortest transitions have.

@@ -67,3 +67,17 @@ proof fn first_found_wins(from: Pattern, way: Transition, to: Pattern) {
     }
   }
 }
+
+proof fn bridge_is_lowest(from: Pattern, way: Transition, to: Pattern) {
+  require way.exit < from.states.size, way.entry < to.states.size, way.throws.size <= 35
+  require stays_lowest(from.states[way.exit], way.throws, to.states[way.entry], way.throws.size)
+  claim is_lowest(from, way, to)
+
+  prove every other: Transition {
+    if joins(from, way.exit, other.throws, to, way.entry) and other.throws.size == way.throws.size {
+      is_lower_first(way.throws, other.throws)
+    }
+  } by {
+    no_way_is_lower(from.states[way.exit], way.throws, other.throws, to.states[way.entry])
+  }
+}

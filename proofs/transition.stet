@@ -16,6 +16,24 @@ proof fn balls_stay_in_the_air(start: Catches, throws: [Height]) {
   if throws.size > 0 { balls_stay_in_the_air(start, throws[..throws.size - 1]) }
 }
 
+// A search of the beats that `count` throws can join misses none of the shortest ways.
+pub proof fn shortest_can_join(
+  from: Pattern,
+  way: Transition,
+  to: Pattern,
+  exit: Size,
+  entry: Size,
+  count: Beats,
+) {
+  require is_shortest(from, way, to), is_fewest(from, to, count), from.balls() == to.balls()
+  require exit < from.states.size, entry < to.states.size, can_join(from, exit, to, entry, count)
+  claim way.throws.size == count and can_join(from, way.exit, to, way.entry, count)
+
+  spec found = join(from, exit, to, entry, count)
+  prove joins(from, found.exit, found.throws, to, found.entry)
+  balls_stay_in_the_air(from.states[way.exit], way.throws)
+}
+
 proof fn needs_at_least(from: Pattern, to: Pattern, count: Beats) {
   require every fewer in 0..count { is_out_of_reach(from.states, to.states, fewer) }
   claim every other: Transition {
