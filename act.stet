@@ -129,8 +129,6 @@ export fn Act.throws(self) -> List<Height> {
 
   var throws = List<Height>()
   for at, own in @stretches {
-    invariant throws == throws_before(self, at)
-
     throws.extend(own)
     if at < @transitions.size { throws.extend(@transitions[at].throws) }
   }

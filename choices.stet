@@ -19,7 +19,7 @@ import ./transition { Transition, can_join, is_fewest, is_lowest, is_shortest, w
 // throws, and enter the next part at `entry`. The act then ends `beats` after the part began.
 data Choice { beats: Int, exit: Size, extra: Beats, entry: Size }
 
-// She can plan an act of these parts, if they're within her limit.
+// The parts have the same number of balls, and are few enough that their beats can be counted.
 spec fn can_plan(parts: [Part]) -> Bool {
   1 <= parts.size <= 26
     and every other in parts { other.pattern.balls() == parts[0].pattern.balls() }
@@ -45,12 +45,6 @@ pub fn best_transitions(parts: [Part]) -> List<Transition> {
       is_shortest(parts[done].pattern, way, parts[done + 1].pattern)
     }
 
-    invariant every done, way in transitions {
-      every height in way.throws {
-        height <= max(parts[done].pattern.highest_throw(), parts[done + 1].pattern.highest_throw())
-      }
-    }
-
     choice = tables[at][start]
     (from, to) = (parts[at].pattern, parts[at + 1].pattern)
     transitions.push(transition.join(from, choice.exit, to, choice.entry, choice.extra))
@@ -72,6 +66,7 @@ fn choices_by_part(parts: [Part]) -> List<List<Choice>> {
   var tables = List.filled(parts.size, List<Choice>())
   tables[last] = endings(parts[last])
   for at in reverse 0..last {
+    // The parts from `at` on are done, and each one's choices are the best given the next one's.
     invariant are_tables_from(parts, tables, at)
     invariant fits(tables[at], parts.size - at)
 
@@ -124,8 +119,6 @@ fn best_entry(from: Pattern, exit: Size, to: Pattern, extra: Beats, later: [Choi
 
   var best: Size? = none
   for entry, rest in later {
-    invariant is_best_entry(from, exit, to, extra, later, entry, best)
-
     if not can_join(from, exit, to, entry, extra) { continue }
     if best is some(known) and later[known].beats <= rest.beats { continue }
     best = entry

@@ -149,7 +149,6 @@ pub fn fewest_throws(from: Pattern, to: Pattern) -> Beats {
 
   way = shortest(from, to)
   proof balls_stay_in_the_air(from.states[way.exit], way.throws)
-  prove can_join(from, way.exit, to, way.entry, way.throws.size)
   Beats(way.throws.size)
 }
 

@@ -26,8 +26,6 @@ proof fn reaches_part(parts: [Part], act: Act, at: Int) {
       act.transitions[at - 1].throws,
     )
   }
-
-  one_after_another(start, throws_before(act, at), act.stretches[at])
 }
 
 spec fn is_due_in(state: Catches, beats: Int) -> Bool { 0 <= beats <= 35 and is_due(state, beats) }

@@ -122,18 +122,6 @@ proof fn best_of_best(
     choice,
   )
   claim is_best_choice(from, to, later, start, choice)
-
-  prove is_best_entry(from.pattern, choice.exit, to, extra, later, later.size, entries[choice.exit])
-  prove every exit in 0..from.pattern.states.size {
-    every entry in 0..to.states.size {
-      if can_join(from.pattern, exit, to, entry, extra) {
-        (choice.beats, Int(choice.exit), Int(choice.entry))
-          <= (part_beats(from, start, exit) + extra + beats_at(later, entry), exit, entry)
-      }
-    }
-  } by {
-    prove is_best_entry(from.pattern, exit, to, extra, later, later.size, entries[exit])
-  }
 }
 
 spec fn is_table(from: Part, to: Pattern, later: [Choice], choices: [Choice]) -> Bool {

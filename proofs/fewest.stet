@@ -52,10 +52,6 @@ proof fn choice_wins(parts: [Part], tables: [List<Choice>], route: [Transition],
     and if (choice.exit, choice.entry) == (route[at].exit, route[at].entry) { now == next }
 
   spec (from, to) = (parts[at].pattern, parts[at + 1].pattern)
-  if at > 0 {
-    prove is_shortest(parts[at - 1].pattern, route[at - 1], from)
-  }
-
   spec best = tables[at][entry_of(route, at)]
   prove is_best_choice(parts[at], to, tables[at + 1], entry_of(route, at), best)
   transition.shortest_can_join(from, route[at], to, best.exit, best.entry, best.extra)
@@ -73,8 +69,6 @@ proof fn forecast_grows(parts: [Part], tables: [List<Choice>], route: [Transitio
   if at < route.size {
     choice_wins(parts, tables, route, at)
     forecast_grows(parts, tables, route, at + 1)
-  } else if at > 0 {
-    prove is_shortest(parts[at - 1].pattern, route[at - 1], parts[at].pattern)
   }
 }
 
@@ -101,14 +95,9 @@ proof fn first_difference_wins(
   claim wins_tie(route[at], other[at])
 
   same_start(parts, route, other, at)
-  prove entry_of(route, at) == entry_of(other, at)
   forecast_grows(parts, tables, route, at)
   forecast_grows(parts, tables, other, at + 1)
   choice_wins(parts, tables, other, at)
-  prove (route[at].exit, route[at].entry) <= (other[at].exit, other[at].entry)
-  prove is_shortest(parts[at].pattern, route[at], parts[at + 1].pattern)
-  prove is_shortest(parts[at].pattern, other[at], parts[at + 1].pattern)
-  prove is_lowest(parts[at].pattern, route[at], parts[at + 1].pattern)
 }
 
 proof fn choices_are_best(parts: [Part], tables: [List<Choice>], route: [Transition]) {
@@ -129,13 +118,6 @@ proof fn choices_are_best(parts: [Part], tables: [List<Choice>], route: [Transit
       }
     }
   }
-}
-
-// `stretch_beats` is the first length from `least` on that ends where it should.
-proof fn first_to_end(period: Int, least: Int, start: Int, end: Int, size: Int) {
-  require start >= 0, 0 <= end < period, 0 <= least <= size, (start + size) % period == end
-  claim stretch_beats(period, least, start, end) <= size
-  claim (start + stretch_beats(period, least, start, end)) % period == end
 }
 
 proof fn beats_add_up(parts: [Part], act: Act, count: Int) {
@@ -166,13 +148,6 @@ proof fn part_lasts(from: Part, start: Int, throws: [Height], end: Int) {
     throws.size == part_beats(from, start, end)
   }
 
-  first_to_end(
-    from.pattern.heights.size,
-    from.pattern.least_beats(from.rounds),
-    start,
-    end,
-    throws.size,
-  )
   prove is_long_enough(from.pattern, part_beats(from, start, end), from.rounds)
 }
 
@@ -190,6 +165,5 @@ pub proof fn no_act_is_better(parts: [Part], act: Act) {
   } by {
     beats_add_up(parts, act, parts.size)
     beats_add_up(parts, other, parts.size)
-    prove is_no_worse(parts, act.transitions, other.transitions)
   }
 }
