@@ -8,8 +8,10 @@ None.
 2. No throw in it is above my limit.
 3. There's no shorter way in or out, wherever I leave one pattern and enter the other. Patterns that
    already connect get no extra throws.
-4. The routine is my first pattern, my second, and my first again, with only the transitions between.
-5. A pattern is only refused if it can't be juggled, and then I'm shown the throws that land together.
+4. The routine is my first pattern, my second, and my first again, with only the transitions
+   between.
+5. A pattern is only refused if it can't be juggled, and then I'm shown the throws that land
+   together.
 6. I always get a routine, unless the ball counts differ or a pattern is above my limit. Then I'm
    told which.
 7. Saving a pattern never loses my others.
@@ -37,34 +39,37 @@ None.
 - A transition never needs a throw above both patterns' own, so a higher limit changes nothing.
 - Different ball counts are reported before a pattern that's too high, and the first pattern before
   the second.
-- A routine starts on the first pattern's first throw, and ends with a round of it. Each of its three
-  stretches of pattern lasts at least as many beats as that pattern's highest throw, so that every
-  ball is thrown, and a whole round at least. It has no more rounds than that takes.
+- A routine starts on the first pattern's first throw, and ends with a round of it. Each of its
+  three stretches of pattern lasts at least as many beats as that pattern's highest throw, so that
+  every ball is thrown, and a whole round at least. It has no more rounds than that takes.
 - An act has 2 to 26 parts, lettered A to Z by position. Each is a pattern, which may be one that's
   been used already, and may have a count of 1 to 999 rounds. A round is the pattern as written.
 - An act starts on A's first throw, and ends with the last throw of a round of its last part. It
   doesn't return to A, so it may not be repeatable.
 - A part lasts at least its rounds' worth of beats, counted from its entry, and then only until its
-  exit next comes up. The count is used even if some ball isn't thrown in it. Without a count, a part
-  has the same minimum as a stretch of a routine.
-- An act's transitions are as short as a routine's, and are chosen together so that it has the fewest
-  beats. Remaining ties go to the first transition's earliest exit, then its earliest entry, then its
-  lowest throws in turn, then likewise the second transition, and so on.
+  exit next comes up. The count is used even if some ball isn't thrown in it. Without a count, a
+  part has the same minimum as a stretch of a routine.
+- An act's transitions are as short as a routine's, and are chosen together so that it has the
+  fewest beats. Remaining ties go to the first transition's earliest exit, then its earliest entry,
+  then its lowest throws in turn, then likewise the second transition, and so on.
 - An act is refused for the first of these that's true: the highest throw can't be read; there are
-  too few or too many parts; a part has a bad pattern or count; a part's ball count differs from A's;
-  a part is above the limit. The first such part is named, with both ball counts or its highest throw.
+  too few or too many parts; a part has a bad pattern or count; a part's ball count differs from
+  A's; a part is above the limit. The first such part is named, with both ball counts or its highest
+  throw.
 - The animator takes a count after a colon, in digits alone, so `3:02` is two rounds and `3:+2` is
   refused. `animator act` with nothing after it prints the usage, and exits with 2.
-- An act's cue sheet starts on the right hand. In its diagram, a ball that's never thrown has no row.
+- An act's cue sheet starts on the right hand. In its diagram, a ball that's never thrown has no
+  row.
 - The animator marks collisions under the whole pattern if it has up to 80 throws. In a longer one,
   each is marked under an excerpt, from its earliest throw to the beat where they land.
 - The animator takes the highest throw as a number or as a throw's letter.
-- It keeps each saved pattern in a file in saved-patterns/, in the folder where it's run. A name is @
-  and then small letters, digits or hyphens. Saving under a name that's in use replaces that pattern,
-  and one that can't be juggled isn't saved.
+- It keeps each saved pattern in a file in saved-patterns/, in the folder where it's run. A name is
+  @ and then small letters, digits or hyphens. Saving under a name that's in use replaces that
+  pattern, and one that can't be juggled isn't saved.
 - `list` stops at a saved file that it can't read, and names it. The others can still be used.
 - It only reports a plain "saved" once a power cut can't undo the save, or the system has no way to
-  sync the folder. If the sync fails, it says that the pattern is saved but at risk, and exits with 1.
+  sync the folder. If the sync fails, it says that the pattern is saved but at risk, and exits with
+  1.
 - A save that fails changes no pattern, and removes its draft. One that's killed may leave a hidden
   .draft file, which is never listed and can be deleted when no save is running.
 - It exits with 1 when it refuses something or can't print its answer, and with 2 for a command that

@@ -1,10 +1,11 @@
 # siteswap
 
 A library for a Rust juggling animator. It checks siteswap patterns, and finds the fewest throws
-that lead from one into another and back. animator/ is a small caller, which keeps saved patterns
-and draws routines as text.
+that lead from one into another and back, or through a whole act. animator/ is a small caller, which
+keeps saved patterns and draws routines and acts as text.
 
-A pattern has one throw for each beat: 0 to 9, and then a to z for 10 to 35.
+A pattern has one throw for each beat: 0 to 9, and then a to z for 10 to 35. **Eleven is b.** Spaces
+are ignored, so "11 1" is 111, with one ball, and the six-ball shower is b1.
 
 ## Try it
 
@@ -33,29 +34,63 @@ From the cascade into the shower and back, with nothing above a 5. A `+` marks a
     532 can't be juggled
      ^^ the 3 on beat 2 and the 2 on beat 3 would land together
     $ animator routine 3 71 9
-    the first pattern uses 3 balls and the second uses 4, and no throw can add a ball or take one away
+    the first pattern uses 3 balls and the second uses 4, and no throw can add a ball or take one
+    away
+
+An act has the highest throw first, and then 2 to 26 parts. Each is a pattern or a saved name, and
+may end with a colon and 1 to 999 rounds. Without a count, it lasts a whole round at least, and long
+enough to throw every ball. The transitions are chosen together, so that the act has the fewest
+beats.
+
+    $ animator act 5 3:4 @shower:3 3:4
+    A: 3 for 4 beats, from beat 1 (R)
+    A to B: throw 4 (leave A before its beat 1, enter B at its beat 1)
+    B: 51 for 6 beats, from beat 6 (L)
+    B to C: throw 2 (leave B before its beat 1, enter C at its beat 1)
+    C: 3 for 4 beats, from beat 13 (R)
+    16 beats in all
+
+    pattern A A A A + B B B B B B + C C C C
+    hand    R L R L R L R L R L R L R L R L
+    throw   3 3 3 3 4 5 1 5 1 5 1 2 3 3 3 3
+    ball 1  3-----3-----1-5---------3-----3-
+    ball 2    3-----4-------1-5---------3---
+    ball 3      3-----5---------1-2---3-----
+    $ animator act 5 3 900 612
+    part B has a throw of 9, which is above your limit of 5
 
 ## Call it from Rust
 
 Add `stet_siteswap = { path = "dist/rust" }` to your dependencies.
 
 ```rust
-use stet_siteswap::{plan_routine, write_throws, Pattern};
+use stet_siteswap::{plan_act, plan_routine, write_throws, Part, Pattern};
 
 fn main() -> Result<(), Box<dyn std::error::Error>> {
     let routine = plan_routine(&Pattern::parse("3")?, &Pattern::parse("51")?, 5)?;
     assert_eq!(routine.way_in.throws, [4]);
     assert_eq!(routine.way_out.throws, [2]);
     println!("{}", write_throws(&routine.throws()?)?); // 33345151512333
+
+    let fountain = Part::new(&Pattern::parse("4")?, Some(2))?;
+    let shower = Part::new(&Pattern::parse("71")?, None)?;
+    let act = plan_act(&[&fountain, &shower], 7)?;
+    assert_eq!(act.stretches[0], [4, 4]);
+    assert_eq!(act.transitions[0].throws, [5, 6]);
+    println!("{}", write_throws(&act.throws()?)?); // 445671717171
     Ok(())
 }
 ```
 
 `Pattern::parse` fails with a `NotationError`, or an `Unjugglable` that lists the collisions.
-`plan_routine` fails with a `NoRoutine`. Each has its details as fields, and prints as a sentence.
+`plan_routine` fails with a `NoRoutine`, `Part::new` with a `BadRounds` and `plan_act` with a
+`NoAct`. Each has its details as fields, and prints as a sentence. To name parts as you read them,
+ask `check_part_count` first, and then `part_letter`.
 
 Planning takes time in proportion to the two patterns' lengths multiplied together: about 10 ms for
-1,000 throws each, a second for 10,000, and nearly three minutes for 100,000.
+1,000 throws each, a second for 10,000, and nearly three minutes for 100,000. An act takes about
+that for each transition: 26 patterns take about 10 ms at 100 throws each, and half a minute at
+10,000. The animator needs about 7 bytes of memory for each beat of an act.
 
 ## What's proved
 
@@ -71,13 +106,24 @@ For patterns of any length:
   limit.
 - No shorter run of throws leads in or out, from any beat of one pattern to any beat of the other.
   A 0 counts as a throw. Patterns that ever have the same upcoming catches get no extra throws.
-- Among the shortest, each transition has the earliest exit, then the earliest entry, and then the
-  lowest throw on each beat in turn.
+- Among the shortest, each transition of a routine has the earliest exit, then the earliest entry,
+  and then the lowest throw on each beat in turn.
 - The rest of a routine is the two patterns' own throws, in order. Each stretch lasts a whole round
   at least, and as many beats as its pattern's highest throw, with no more rounds than that takes.
-- A routine is refused exactly when the ball counts differ or a pattern is above the limit. Different
-  counts come first, and both are given. Otherwise the refusal names the first pattern that's too
-  high, and its highest throw. A pattern's ball count is the average of its throws.
+- A routine is refused exactly when the ball counts differ or a pattern is above the limit.
+  Different counts come first, and both are given. Otherwise the refusal names the first pattern
+  that's too high, and its highest throw. A pattern's ball count is the average of its throws.
+- An act can be juggled from start to end, with the balls in the air as they'd be for its first
+  pattern. No two land on the same beat, and no throw is above the limit.
+- It's the parts' own throws in order, from the first one's first throw to the end of a round of the
+  last, with only shortest transitions between them. Each part lasts its rounds' worth of beats, or
+  as long as a routine's stretch must if it has no count, and then only until its exit comes up.
+- No such act has fewer beats. Among those with as few, the first transition has the earliest exit,
+  then the earliest entry, then the lowest throws in turn, and then likewise the second, and so on.
+- A count is refused exactly when it isn't 1 to 999. An act is refused exactly when it doesn't have
+  2 to 26 parts, a part's ball count differs from the first's, or a part is above the limit, in that
+  order. The refusal gives the number of parts, or the first such part with both ball counts or its
+  highest throw.
 - Checking and planning always finish, and never panic, unless memory runs out.
 
 The proofs stop at the values that the Stet functions return. They take what counts as a space from
@@ -85,16 +131,20 @@ Stet's own library, and don't cover the sentences that failures print as, or any
 
 ## What's only tested
 
-- The wording of messages, and the fields as a Rust caller gets them.
-- The animator's diagrams. The tests read every row of every wrapped block back, compare it with the
-  library's routine, and follow each ball from throw to throw.
+- The wording of messages, the parts' letters, and the fields as a Rust caller gets them.
+- That 26 patterns of 100 throws are planned in under a second.
+- The animator's diagrams and cue sheets. The tests read every row of every wrapped block back,
+  compare it with the library's routine or act, and follow each ball from throw to throw.
+- How it reads an act's parts and counts, and names the one that it can't use.
 - Its marks under a pattern that can't be juggled, which are compared with the tests' own count of
   where throws land.
 - Its commands, including when they can't print.
-- Its saved patterns. On Linux, each write, sync and rename of a save is in turn made to fail, killed
-  and interrupted by another save. No test really cuts the power, but they check that a save syncs
-  everything that a power cut could undo.
+- Its saved patterns. On Linux, each write, sync and rename of a save is in turn made to fail,
+  killed and interrupted by another save. No test really cuts the power, but they check that a save
+  syncs everything that a power cut could undo.
 
 The tests also compare the library with a slow model that moves real balls and tries every throw.
 They agree on the exit, the throws and the entry between all patterns of up to four throws with none
-above 7, and for 1,200 random pairs of 5 to 12 throws.
+above 7, and for 1,200 random pairs of 5 to 12 throws. The model also juggles every act that
+shortest transitions can make. They agree on the best for any three patterns of up to three throws
+with none above 5, and for 1,000 random acts of 2 to 6 parts.
