@@ -1,5 +1,6 @@
 import random
 import ./model { Turn, numbers }
+import ./siteswap
 
 // Plans an act such as "3:2 531", and puts a bar between its stretches and its transitions.
 fn written(typed: Str) -> Text {
@@ -9,7 +10,7 @@ fn written(typed: Str) -> Text {
     parts.push(Part.new(Pattern.parse(text), count?.to_int()))
   }
 
-  planned = Act.of(parts, best_transitions(parts))
+  planned = siteswap.plan_act(parts, limit: 35)
   var pieces: List<Text> = [notation.write_throws(planned.stretches[0])]
   for at, way in planned.transitions {
     pieces.push(notation.write_throws(way.throws))
