@@ -1,7 +1,11 @@
 # Notes
 
 ## Open questions
-None.
+- Should a finish be let off my limit? The ticket allows 1 to 35, but rule 8 allows no throw above
+  the limit, so for now `act 5 3 3 --finish 7` is refused. A higher limit changes no other throw.
+- May a finish land on the beat of a ball that a very short act hasn't thrown yet, as in
+  `act 5 5:1 5:1 --finish 1`? For now it's refused. An act starts with the balls in the air as they'd
+  be for its first pattern, and its transitions keep clear of those too.
 
 ## Rules that must always hold
 1. Every routine I'm offered can really be juggled: no two balls land on the same beat.
@@ -16,11 +20,14 @@ None.
    told which.
 7. Saving a pattern never loses my others.
 8. Every act can really be juggled from start to end, with no two balls landing on one beat and no
-   throw above my limit.
-9. An act is my patterns in my order, each for at least the rounds I asked, with only shortest
-   transitions between them, and no such act has fewer beats.
+   throw above my limit. That includes its finish.
+9. Up to any finish, an act is my patterns in my order, each for at least the rounds I asked, with
+   only shortest transitions between them, and no such act has fewer beats.
 10. I always get an act, unless it has too few or too many parts, a count is bad, a pattern can't be
-    read or juggled, the ball counts differ or a pattern is above my limit. Then I'm told which.
+    read or juggled, the ball counts differ, a pattern is above my limit or the finish is bad. Then
+    I'm told which.
+11. An act with a finish ends with the very throw that I asked for.
+12. Asking for a finish changes no throw before it.
 
 ## Other rules
 - Only plain siteswap is read, with one throw on each beat: no multiplex or synchronous patterns.
@@ -44,8 +51,8 @@ None.
   every ball is thrown, and a whole round at least. It has no more rounds than that takes.
 - An act has 2 to 26 parts, lettered A to Z by position. Each is a pattern, which may be one that's
   been used already, and may have a count of 1 to 999 rounds. A round is the pattern as written.
-- An act starts on A's first throw, and ends with the last throw of a round of its last part. It
-  doesn't return to A, so it may not be repeatable.
+- An act starts on A's first throw, and ends with the last throw of a round of its last part, or
+  with a finish on the beat after that. It doesn't return to A, so it may not be repeatable.
 - A part lasts at least its rounds' worth of beats, counted from its entry, and then only until its
   exit next comes up. The count is used even if some ball isn't thrown in it. Without a count, a
   part has the same minimum as a stretch of a routine.
@@ -56,13 +63,21 @@ None.
   too few or too many parts; a part has a bad pattern or count; a part's ball count differs from
   A's; a part is above the limit. The first such part is named, with both ball counts or its highest
   throw.
+- If none of those is true, a finish is refused for the first of these that is: it's missing or
+  can't be read; it isn't 1 to 35; it's above the limit; the hand is empty on its beat, because the
+  last pattern starts with a 0; another ball is due on the beat where it would land.
+- `--finish THROW` are an act's last two arguments, and aren't parts. Nor is a `--finish` that comes
+  last with no throw. Anywhere else it's refused as a bad part.
 - The animator takes a count after a colon, in digits alone, so `3:02` is two rounds and `3:+2` is
   refused. `animator act` with nothing after it prints the usage, and exits with 2.
 - An act's cue sheet starts on the right hand. In its diagram, a ball that's never thrown has no
   row.
+- A finish has a line just before the cue sheet's total, with its throw, its beat and hand, and the
+  beat and hand that catch it. The total and the diagram end with the beat on which it's thrown,
+  which is marked `!`.
 - The animator marks collisions under the whole pattern if it has up to 80 throws. In a longer one,
   each is marked under an excerpt, from its earliest throw to the beat where they land.
-- The animator takes the highest throw as a number or as a throw's letter.
+- The animator takes the highest throw, and a finish, as a number or as a throw's letter.
 - It keeps each saved pattern in a file in saved-patterns/, in the folder where it's run. A name is
   @ and then small letters, digits or hyphens. Saving under a name that's in use replaces that
   pattern, and one that can't be juggled isn't saved.
