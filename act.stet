@@ -135,3 +135,14 @@ export fn Act.throws(self) -> List<Height> {
 
   throws
 }
+
+// An act, and one more throw on the beat after its last. It's a type of its own because Rust
+// callers build an `Act` and take it apart by its fields, so a new field would break them.
+pub data FinishedAct { act: Act, finish: Height }
+
+// Every throw of the act, and then the finish.
+export fn FinishedAct.throws(self) -> List<Height> {
+  var throws = @act.throws()
+  throws.push(@finish)
+  throws
+}

@@ -1,14 +1,16 @@
 // Checks siteswap patterns, and finds the fewest throws that lead from one into another and back.
 //
 // Read each pattern with `Pattern.parse`, and pass them to `plan_routine`. For a whole act, give
-// each its rounds with `Part.new`, and pass those to `plan_act`.
+// each its rounds with `Part.new`, and pass those to `plan_act`, or to `plan_finished_act` to end
+// with a finishing throw.
 
 part proofs/routine
 
 import ./act {
-  Act, Part, are_shortest, comes_first, has_stretches, is_allowed, land_apart, throws_of,
+  Act, FinishedAct, Part, are_shortest, comes_first, has_stretches, is_allowed, land_apart,
+  throws_of,
 }
-import ./catches { Catches, after_throws, one_after_another }
+import ./catches { Catches, after_throws, is_due, one_after_another }
 import ./choices
 import ./collisions { is_jugglable }
 import ./notation { Height }
@@ -234,4 +236,46 @@ export fn plan_act(parts: [Part], limit: Int) -> Act fails NoAct {
   proof act.stays_within(planned, limit, parts.size)
   proof choices.no_act_is_better(parts, planned)
   planned
+}
+
+// Why an act can't end with a throw. Its beats count from 0, at the start of the act.
+pub type BadFinish =
+  | out_of_range(height: Int)
+  | too_high(height: Height, limit: Int)
+  // No ball comes down on the finish's beat, so there's none to throw.
+  | empty_hand(beat: Size)
+  // Thrown on `beat`, it would come down with another ball on `landing`.
+  | collision(beat: Size, landing: Size)
+
+BadFinish is Shown {
+  fn text(self) -> Text {
+    match self {
+      :out_of_range(height) => "a finish can be a throw of 1 to 35, and not {height}"
+      :too_high(height, limit) =>
+        "the finish is a throw of {height}, which is above your limit of {limit}"
+      :empty_hand(beat) => "the finish needs a ball, but your hand is empty on beat {beat + 1}"
+      :collision(beat, landing) =>
+        "the finish on beat {beat + 1} would land on beat {landing + 1}, when another ball is due"
+    }
+  }
+}
+
+// Plans the act that `plan_act` would, and ends it with a throw of `finish`. If that throw can't be
+// made there, it's refused, since the act is never changed to suit it.
+export fn plan_finished_act(parts: [Part], limit: Int, finish: Int) -> FinishedAct
+    fails NoAct | BadFinish {
+  planned = plan_act(parts, limit)
+  if not (1 <= finish <= 35) { fail BadFinish.out_of_range(finish) }
+  height = Height(finish)
+  if height > limit { fail BadFinish.too_high(height, limit) }
+
+  // The act ends with a whole round, so the balls are as they'd be for another.
+  state = parts[parts.size - 1].pattern.states[0]
+  if not is_due(state, 0) { fail BadFinish.empty_hand(planned.throws().size) }
+  if is_due(state, height) {
+    beat = planned.throws().size
+    fail BadFinish.collision(beat, beat + height)
+  }
+
+  FinishedAct { act: planned, finish: height }
 }

@@ -3,8 +3,9 @@
 use std::time::{Duration, Instant};
 use stet_siteswap::stet::Error::{self, Failed};
 use stet_siteswap::{
-    plan_act, plan_routine, write_throws, Act, BadRounds, NoAct, NoRoutine, NotationError, Part,
-    Pattern, PatternParseFailure, Which,
+    plan_act, plan_finished_act, plan_routine, write_throws, Act, BadFinish, BadRounds,
+    FinishedAct, NoAct, NoRoutine, NotationError, Part, Pattern, PatternParseFailure,
+    PlanFinishedActFailure, Which,
 };
 
 fn pattern(text: &str) -> Pattern {
@@ -129,6 +130,59 @@ fn a_refused_act_has_its_details() {
             limit: 5
         }
     );
+}
+
+/// One round of each pattern and then the finish, with a limit of 8.
+fn finished(texts: [&str; 2], finish: i64) -> Result<FinishedAct, Error<PlanFinishedActFailure>> {
+    let [first, second] = texts.map(|text| Part::new(&pattern(text), Some(1)).unwrap());
+    plan_finished_act(&[&first, &second], 8, finish)
+}
+
+#[test]
+fn a_finish_is_the_last_of_the_throws() {
+    let finished = finished(["4", "71"], 8).unwrap();
+    assert_eq!(finished.throws().unwrap(), [4, 5, 6, 7, 1, 8]);
+    assert_eq!(finished.finish, 8);
+    assert_eq!(finished.act, act(&[("4", 1), ("71", 1)], 8).unwrap());
+}
+
+#[test]
+fn a_refused_finish_has_its_details() {
+    let refusal = |texts, finish| match finished(texts, finish) {
+        Err(Failed(PlanFinishedActFailure::BadFinish(refusal))) => refusal,
+        other => panic!("{other:?} isn't a bad finish"),
+    };
+    for height in [i64::MIN, 0, 36, i64::MAX] {
+        assert_eq!(
+            refusal(["3", "3"], height),
+            BadFinish::OutOfRange { height }
+        );
+    }
+    assert_eq!(
+        refusal(["3", "3"], 9),
+        BadFinish::TooHigh {
+            height: 9,
+            limit: 8
+        }
+    );
+    assert_eq!(refusal(["06", "06"], 6), BadFinish::EmptyHand { beat: 4 });
+    assert_eq!(
+        refusal(["4", "71"], 3),
+        BadFinish::Collision {
+            beat: 5,
+            landing: 8
+        }
+    );
+    assert!(matches!(
+        finished(["3", "71"], 0),
+        Err(Failed(PlanFinishedActFailure::NoAct(
+            NoAct::DifferentBalls {
+                at: 1,
+                balls: 4,
+                first: 3
+            }
+        )))
+    ));
 }
 
 #[test]
