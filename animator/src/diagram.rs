@@ -3,7 +3,7 @@
 use crate::Result;
 use std::collections::HashMap;
 use std::fmt;
-use stet_siteswap::{part_letter, write_throws, Act, Collision, Routine, Unjugglable};
+use stet_siteswap::{part_letter, write_throws, Act, Collision, FinishedAct, Routine, Unjugglable};
 
 /// Keeps a diagram within 80 columns.
 const BEATS_PER_LINE: usize = 36;
@@ -59,6 +59,14 @@ pub fn routine(routine: &Routine) -> Result<Diagram> {
 }
 
 pub fn act(act: &Act) -> Result<Diagram> {
+    Diagram::new(parts_of(act)?, &act.throws()?)
+}
+
+pub fn finished_act(finished: &FinishedAct) -> Result<Diagram> {
+    Diagram::new(parts_of(&finished.act)? + "!", &finished.throws()?)
+}
+
+fn parts_of(act: &Act) -> Result<String> {
     let mut parts = String::new();
     for (at, stretch) in act.stretches.iter().enumerate() {
         parts += &part_letter(at)?.to_string().repeat(stretch.len());
@@ -66,13 +74,13 @@ pub fn act(act: &Act) -> Result<Diagram> {
             parts += &"+".repeat(way.throws.len());
         }
     }
-    Diagram::new(parts, &act.throws()?)
+    Ok(parts)
 }
 
 /// A column for each beat, and a row for each ball that's thrown. It's drawn as it's printed, since
 /// the text for a long act wouldn't fit in memory.
 pub struct Diagram {
-    /// For each beat, its pattern's letter, or a `+` for an extra throw.
+    /// For each beat, its pattern's letter, a `+` for an extra throw or a `!` for the finish.
     parts: String,
     digits: String,
     /// The ball that's thrown on each beat. There are at most 35.

@@ -8,8 +8,8 @@ use std::fmt::Display;
 use std::io::{self, BufWriter, ErrorKind, Write};
 use std::process::ExitCode;
 use stet_siteswap::{
-    check_part_count, part_letter, plan_act, plan_routine, stet, write_throws, Act, Part, Pattern,
-    PatternParseFailure, Transition,
+    check_part_count, part_letter, plan_act, plan_finished_act, plan_routine, stet, write_throws,
+    Act, Part, Pattern, PatternParseFailure, Transition,
 };
 
 type Result<T> = std::result::Result<T, Box<dyn Error>>;
@@ -18,11 +18,13 @@ const USAGE: &str = "\
 usage: animator check PATTERN
        animator routine FIRST SECOND HIGHEST_THROW
        animator act HIGHEST_THROW PART PART...
+       animator act HIGHEST_THROW PART PART... --finish THROW
        animator save @NAME PATTERN
        animator list
 A pattern is siteswap, such as 531, or a saved @NAME.
 An act has 2 to 26 parts. Each is a pattern, and may end with a colon and
-1 to 999 rounds, as in 531:4 or @shower:6.";
+1 to 999 rounds, as in 531:4 or @shower:6. A finish is one more throw,
+of 1 to 35, after the last part.";
 
 fn main() -> ExitCode {
     let args: Vec<String> = std::env::args_os()
@@ -32,7 +34,7 @@ fn main() -> ExitCode {
     let outcome = match args.iter().map(String::as_str).collect::<Vec<_>>()[..] {
         ["check", pattern] => check(pattern),
         ["routine", first, second, limit] => routine(first, second, limit),
-        ["act", limit, ref parts @ ..] => act(limit, parts),
+        ["act", limit, ref rest @ ..] => act(limit, rest),
         ["save", name, pattern] => save(name, pattern),
         ["list"] => list(),
         _ => return fail(USAGE, 2),
@@ -75,8 +77,9 @@ fn routine(first: &str, second: &str, limit: &str) -> Result<()> {
     ))
 }
 
-fn act(limit: &str, texts: &[&str]) -> Result<()> {
+fn act(limit: &str, args: &[&str]) -> Result<()> {
     let limit = parse_limit(limit)?;
+    let (texts, finish) = split_finish(args);
     check_part_count(texts.len())?;
     let (mut patterns, mut parts) = (Vec::new(), Vec::new());
     for (at, text) in texts.iter().enumerate() {
@@ -87,8 +90,23 @@ fn act(limit: &str, texts: &[&str]) -> Result<()> {
         patterns.push(pattern);
         parts.push(part);
     }
-    let act = plan_act(&parts.iter().collect::<Vec<_>>(), limit)?;
-    let (cues, diagram) = (cue_sheet(&patterns, &act)?, diagram::act(&act)?);
+    let parts: Vec<&Part> = parts.iter().collect();
+    let (cues, diagram) = match finish {
+        None => {
+            let act = plan_act(&parts, limit)?;
+            (cue_sheet(&patterns, &act, None)?, diagram::act(&act)?)
+        }
+        Some(Ok(finish)) => {
+            let finished = plan_finished_act(&parts, limit, finish)?;
+            let cues = cue_sheet(&patterns, &finished.act, Some(finished.finish))?;
+            (cues, diagram::finished_act(&finished)?)
+        }
+        Some(Err(unreadable)) => {
+            // Any reason to refuse the act itself comes first.
+            plan_act(&parts, limit)?;
+            return Err(unreadable);
+        }
+    };
     print(format_args!("{cues}{diagram}"))
 }
 
@@ -104,13 +122,13 @@ fn list() -> Result<()> {
     print(lines?)
 }
 
-fn cue_sheet(patterns: &[Pattern], act: &Act) -> Result<String> {
+fn cue_sheet(patterns: &[Pattern], act: &Act, finish: Option<u8>) -> Result<String> {
     let mut text = String::new();
     let mut done = 0;
     for (at, (pattern, stretch)) in patterns.iter().zip(&act.stretches).enumerate() {
         let (letter, length) = (part_letter(at)?, beats(stretch.len()));
-        let (start, hand) = (done + 1, ['R', 'L'][done % 2]);
-        text += &format!("{letter}: {pattern} for {length}, from beat {start} ({hand})\n");
+        let start = beat_and_hand(done);
+        text += &format!("{letter}: {pattern} for {length}, from {start}\n");
         done += stretch.len();
         if let Some(way) = act.transitions.get(at) {
             let next = part_letter(at + 1)?;
@@ -118,7 +136,18 @@ fn cue_sheet(patterns: &[Pattern], act: &Act) -> Result<String> {
             done += way.throws.len();
         }
     }
+    if let Some(height) = finish {
+        let (throw, thrown) = (write_throws(&[height])?, beat_and_hand(done));
+        let caught = beat_and_hand(done + usize::from(height));
+        text += &format!("Finish: throw {throw} on {thrown}, caught on {caught}\n");
+        done += 1;
+    }
     Ok(format!("{text}{} in all\n", beats(done)))
+}
+
+/// Names a beat that's counted from 0, as in "beat 1 (R)".
+fn beat_and_hand(beat: usize) -> String {
+    format!("beat {} ({})", beat + 1, ['R', 'L'][beat % 2])
 }
 
 fn beats(count: usize) -> String {
@@ -138,12 +167,23 @@ fn directions(way: &Transition, from: char, to: char) -> Result<String> {
 }
 
 /// Reads a number, or a throw's letter such as b for 11.
-fn parse_limit(text: &str) -> Result<i64> {
+fn parse_height(text: &str, purpose: &str) -> Result<i64> {
     let letter = text.parse::<char>().ok().and_then(|c| c.to_digit(36));
-    let limit = letter.or_else(|| text.parse().ok()).map(i64::from);
-    limit.ok_or_else(|| {
-        format!("can't read {text:?} as the highest throw: use a number such as 7").into()
-    })
+    let height = letter.or_else(|| text.parse().ok()).map(i64::from);
+    height.ok_or_else(|| format!("can't read {text:?} as {purpose}: use a number such as 7").into())
+}
+
+fn parse_limit(text: &str) -> Result<i64> {
+    parse_height(text, "the highest throw")
+}
+
+/// Splits an act's parts from its finish, if she asked for one, which may turn out to be unreadable.
+fn split_finish<'a>(args: &'a [&'a str]) -> (&'a [&'a str], Option<Result<i64>>) {
+    match args {
+        [parts @ .., "--finish", throw] => (parts, Some(parse_height(throw, "the finish"))),
+        [parts @ .., "--finish"] => (parts, Some(Err("--finish needs a throw after it".into()))),
+        parts => (parts, None),
+    }
 }
 
 fn summary(pattern: &Pattern) -> Result<String> {
@@ -157,6 +197,9 @@ fn summary(pattern: &Pattern) -> Result<String> {
 
 /// Reads a pattern or a saved name, and the count after it if there's a colon.
 fn parse_part(text: &str) -> Result<(Pattern, Part)> {
+    if text == "--finish" {
+        return Err("--finish and its throw have to be the last two arguments".into());
+    }
     let (pattern, rounds) = match text.split_once(':') {
         Some((pattern, count)) => (parse(pattern)?, Some(parse_rounds(count)?)),
         None => (parse(text)?, None),

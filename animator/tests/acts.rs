@@ -168,3 +168,135 @@ fn prints_the_longest_act_of_100_throw_patterns() {
     let (shower, cascade) = ("51".repeat(49_950), "3".repeat(99_900));
     assert!(throws == vec![format!("{shower}2{cascade}"); 13].join("4"));
 }
+
+#[test]
+fn prints_a_finish_in_the_cue_sheet_and_the_diagram() {
+    let expected = "\
+A: 3 for 4 beats, from beat 1 (R)
+A to B: throw 4 (leave A before its beat 1, enter B at its beat 1)
+B: 51 for 6 beats, from beat 6 (L)
+B to C: throw 2 (leave B before its beat 1, enter C at its beat 1)
+C: 3 for 4 beats, from beat 13 (R)
+Finish: throw 7 on beat 17 (R), caught on beat 24 (L)
+17 beats in all
+
+pattern A A A A + B B B B B B + C C C C !
+hand    R L R L R L R L R L R L R L R L R
+throw   3 3 3 3 4 5 1 5 1 5 1 2 3 3 3 3 7
+ball 1  3-----3-----1-5---------3-----3---
+ball 2    3-----4-------1-5---------3-----
+ball 3      3-----5---------1-2---3-----7-
+";
+    assert_eq!(act("7 3:4 51:3 3:4 --finish 7"), printed(expected));
+}
+
+#[test]
+fn an_even_finish_is_caught_by_the_hand_that_threw_it() {
+    let line = "8 4:1 71:1 --finish 8";
+    let (cues, throws) = planned(line);
+    assert_eq!(throws, "456718");
+    assert!(
+        cues.ends_with("\nFinish: throw 8 on beat 6 (L), caught on beat 14 (L)\n6 beats in all")
+    );
+    assert!(act(line).1.contains("\nball 1  4-------1-8-\n"));
+}
+
+#[test]
+fn a_finish_is_a_number_or_a_letter() {
+    let line = "b 3:2 531:1 --finish 11";
+    let (cues, throws) = planned(line);
+    assert_eq!(throws, "33531b");
+    assert!(cues.contains("\nFinish: throw b on beat 6 (L), caught on beat 17 (R)\n"));
+    assert_eq!(act("b 3:2 531:1 --finish b"), act(line));
+    assert_eq!(act("b 3:2 531:1 --finish B"), act(line));
+}
+
+#[test]
+fn a_finish_can_be_the_first_throw_of_its_ball() {
+    let diagram = "\n
+pattern A B !
+hand    R L R
+throw   3 3 4
+ball 1  3-----
+ball 2    3---
+ball 3      4-
+";
+    assert!(act("4 3:1 3:1 --finish 4").1.ends_with(diagram));
+}
+
+#[test]
+fn a_finish_can_be_alone_in_its_block() {
+    let block = "\n
+pattern !
+hand    R
+throw   5
+ball 1  5-
+ball 2  --
+ball 3  --
+";
+    let text = act("5 3:18 3:18 --finish 5").1;
+    assert!(text.contains("\n37 beats in all\n") && text.ends_with(block));
+}
+
+#[test]
+fn a_finish_is_not_a_part() {
+    let cascades = |count| format!("5{} --finish 5", " 3:1".repeat(count));
+    let cue = "\nFinish: throw 5 on beat 27 (R), caught on beat 32 (L)\n";
+    assert!(planned(&cascades(26)).0.contains(cue));
+    let too_many = refused("an act can have at most 26 parts, and this has 27\n");
+    assert_eq!(act(&cascades(27)), too_many);
+    let too_few = refused("an act needs at least 2 parts, and this has 1\n");
+    assert_eq!(act("5 3 --finish 5"), too_few);
+}
+
+#[test]
+fn refuses_a_finish_that_is_not_a_throw_of_1_to_35() {
+    for throw in ["0", "36", "261"] {
+        let reason = format!("a finish can be a throw of 1 to 35, and not {throw}\n");
+        assert_eq!(act(&format!("40 3 531 --finish {throw}")), refused(&reason));
+    }
+    for throw in ["high", "", "-1", "5:1", "--finish", "18446744073709551621"] {
+        let reason = format!("can't read {throw:?} as the finish: use a number such as 7\n");
+        assert_eq!(act(&format!("40 3 531 --finish {throw}")), refused(&reason));
+    }
+    let missing = refused("--finish needs a throw after it\n");
+    assert_eq!(act("40 3 531 --finish"), missing);
+}
+
+#[test]
+fn refuses_a_finish_that_she_could_not_juggle() {
+    let high = "the finish is a throw of 7, which is above your limit of 5\n";
+    assert_eq!(act("5 3 3 --finish 7"), refused(high));
+    let empty = "the finish needs a ball, but your hand is empty on beat 5\n";
+    assert_eq!(act("6 06:1 06:1 --finish 6"), refused(empty));
+    let collision = "the finish on beat 6 would land on beat 11, when another ball is due\n";
+    assert_eq!(act("8 4:1 71:1 --finish 5"), refused(collision));
+}
+
+#[test]
+fn refuses_a_finish_among_the_parts() {
+    let misplaced = |letter| {
+        refused(&format!(
+            "in part {letter}:\n--finish and its throw have to be the last two arguments\n"
+        ))
+    };
+    assert_eq!(act("5 --finish 5 3 531"), misplaced('A'));
+    assert_eq!(act("5 3 --finish 5 531"), misplaced('B'));
+    assert_eq!(act("5 3 531 --finish 5 --finish 5"), misplaced('C'));
+}
+
+#[test]
+fn a_refused_act_comes_before_a_bad_finish() {
+    let balls = "part B uses 4 balls and part A uses 3, \
+                 and no throw can add a ball or take one away\n";
+    assert_eq!(act("5 3 71 --finish 0"), refused(balls));
+    for line in [
+        "high 3 3", "5", "5 3", "5 3 532", "5 3 3:0", "5 3 71", "5 3 900",
+    ] {
+        let refusal = act(line);
+        assert_eq!(refusal.0, 1);
+        for finish in ["", " high", " 0", " 9", " 1", " 5"] {
+            assert_eq!(act(&format!("{line} --finish{finish}")), refusal);
+        }
+    }
+}

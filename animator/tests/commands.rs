@@ -41,6 +41,7 @@ fn shows_its_usage() {
     assert_eq!(code, 2);
     assert!(error.starts_with("usage: animator"));
     assert!(error.contains("animator act HIGHEST_THROW PART PART...\n"));
+    assert!(error.contains("animator act HIGHEST_THROW PART PART... --finish THROW\n"));
     assert_eq!(run(&["act"]), run(&["juggle"]));
 }
 
