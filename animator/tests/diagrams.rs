@@ -137,13 +137,14 @@ fn assert_shows_routine(first: &str, second: &str) -> usize {
 }
 
 /// Checks every character that's printed for an act.
-fn assert_shows_act(typed: &[(&str, Option<i64>)]) {
-    println!("act {typed:?}");
+fn assert_shows_act(typed: &[(&str, Option<i64>)], finish: Option<u8>) {
+    println!("act {typed:?} {finish:?}");
     let part = |&(text, rounds)| Part::new(&Pattern::parse(text).unwrap(), rounds).unwrap();
     let parts: Vec<Part> = typed.iter().map(part).collect();
     let act = plan_act(&parts.iter().collect::<Vec<_>>(), 35).unwrap();
 
     let letter = |at: usize| char::from(b'A' + at as u8);
+    let hand = |beat: usize| if beat % 2 == 1 { 'R' } else { 'L' };
     let mut args = vec!["act".to_string(), "z".to_string()];
     let (mut cues, mut marks, mut throws) = (String::new(), Vec::new(), Vec::new());
     for (at, (text, rounds)) in typed.iter().enumerate() {
@@ -157,10 +158,19 @@ fn assert_shows_act(typed: &[(&str, Option<i64>)]) {
         }
         let (length, start) = (act.stretches[at].len(), throws.len() + 1);
         let plural = if length > 1 { "s" } else { "" };
-        let hand = if start % 2 == 1 { 'R' } else { 'L' };
+        let hand = hand(start);
         cues += &format!("{to}: {text} for {length} beat{plural}, from beat {start} ({hand})\n");
         throws.extend(&act.stretches[at]);
         marks.resize(throws.len(), letter(at));
+    }
+    if let Some(height) = finish {
+        args.extend(["--finish".to_string(), height.to_string()]);
+        throws.push(height);
+        marks.push('!');
+        let [thrown, caught] = [throws.len(), throws.len() + usize::from(height)]
+            .map(|beat| format!("beat {beat} ({})", hand(beat)));
+        let throw = written(&[height]);
+        cues += &format!("Finish: throw {throw} on {thrown}, caught on {caught}\n");
     }
 
     let (code, text, error) = run(&args.iter().map(String::as_str).collect::<Vec<_>>());
@@ -200,7 +210,7 @@ fn shows_a_short_act_of_any_two_of_a_family() {
     for family in FAMILIES {
         for first in family.split(' ') {
             for second in family.split(' ') {
-                assert_shows_act(&[(first, Some(1)), (second, Some(1))]);
+                assert_shows_act(&[(first, Some(1)), (second, Some(1))], None);
             }
         }
     }
@@ -213,6 +223,29 @@ fn shows_an_act_of_26_parts() {
             .into_iter()
             .cycle();
         let parts: Vec<_> = family.split(' ').cycle().zip(counts).take(26).collect();
-        assert_shows_act(&parts);
+        assert_shows_act(&parts, None);
+    }
+}
+
+#[test]
+fn shows_a_finish_after_any_two_of_a_family() {
+    for family in FAMILIES {
+        for first in family.split(' ') {
+            // A pattern that starts with a 0 leaves no ball for a finish.
+            for second in family.split(' ').filter(|text| !text.starts_with('0')) {
+                // Its own next throw has a free beat to land on, and so does the highest there is.
+                let next = Pattern::parse(second).unwrap().throws().unwrap()[0];
+                for finish in [next, 35] {
+                    assert_shows_act(&[(first, Some(1)), (second, Some(1))], Some(finish));
+                }
+            }
+        }
+    }
+}
+
+#[test]
+fn shows_a_finish_on_every_column_of_a_block() {
+    for rounds in 1..=73 {
+        assert_shows_act(&[("3", Some(rounds)), ("51", Some(1))], Some(6));
     }
 }
