@@ -142,6 +142,10 @@ pub data FinishedAct { act: Act, finish: Height }
 
 // Every throw of the act, and then the finish.
 export fn FinishedAct.throws(self) -> List<Height> {
+  claim never panics
+  claim terminates
+  claim result == throws_of(@act) + [@finish]
+
   var throws = @act.throws()
   throws.push(@finish)
   throws

@@ -264,6 +264,46 @@ BadFinish is Shown {
 // made there, it's refused, since the act is never changed to suit it.
 export fn plan_finished_act(parts: [Part], limit: Int, finish: Int) -> FinishedAct
     fails NoAct | BadFinish {
+  claim never panics
+  claim terminates
+
+  // It ends with the very throw that she asked for, and changes nothing before it.
+  claim if succeeds {
+    plan_act(parts, limit) returns plain
+      and result.act == plain
+      and result.finish == finish
+      and result.throws() == plain.throws() + [result.finish]
+  }
+
+  // It can still be juggled, within her limit.
+  claim if succeeds {
+    after_throws(parts[0].pattern.states[0], result.throws()) is not none
+  }
+
+  claim if succeeds { land_apart(result.throws()) }
+  claim if succeeds {
+    every height in result.throws() { height <= limit }
+  }
+
+  // She gets it unless there's a true reason why not, and is told of the first.
+  claim if plan_act(parts, limit) fails reason { fails NoAct(given) and given == reason }
+  claim if plan_act(parts, limit) returns plain {
+    if not (1 <= finish <= 35) {
+      fails BadFinish(:out_of_range(height)) and height == finish
+    } else if finish > limit {
+      fails BadFinish(:too_high(height, allowed)) and height == finish and allowed == limit
+    } else if after_throws(parts[0].pattern.states[0], throws_of(plain) + [Height(finish)])
+        is not none {
+      succeeds
+    } else if parts[parts.size - 1].pattern.heights[0] == 0 {
+      fails BadFinish(:empty_hand(beat)) and beat == throws_of(plain).size
+    } else {
+      fails BadFinish(:collision(beat, landing))
+        and beat == throws_of(plain).size
+        and landing == beat + finish
+    }
+  }
+
   planned = plan_act(parts, limit)
   if not (1 <= finish <= 35) { fail BadFinish.out_of_range(finish) }
   height = Height(finish)
@@ -271,6 +311,7 @@ export fn plan_finished_act(parts: [Part], limit: Int, finish: Int) -> FinishedA
 
   // The act ends with a whole round, so the balls are as they'd be for another.
   state = parts[parts.size - 1].pattern.states[0]
+  proof act.can_be_finished(parts[0].pattern.states[0], throws_of(planned), state, height)
   if not is_due(state, 0) { fail BadFinish.empty_hand(planned.throws().size) }
   if is_due(state, height) {
     beat = planned.throws().size

@@ -68,3 +68,14 @@ pub proof fn stays_within(act: Act, limit: Int, count: Int) {
 
   if count > 0 { stays_within(act, limit, count - 1) }
 }
+
+// One more throw can be made just if the balls' last state allows it, and then it lands apart.
+pub proof fn can_be_finished(start: Catches, throws: [Height], state: Catches, finish: Height) {
+  require after_throws(start, throws) == state
+  claim (after_throws(start, throws + [finish]) is not none) == catches.can_throw(state, finish)
+  claim if catches.can_throw(state, finish) { land_apart(throws + [finish]) }
+
+  if after_throws(start, throws + [finish]) is some(end) {
+    throws_land_apart(start, throws + [finish], end)
+  }
+}
