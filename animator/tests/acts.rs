@@ -167,6 +167,11 @@ fn prints_the_longest_act_of_100_throw_patterns() {
     assert!(cues.ends_with("\n2597425 beats in all"));
     let (shower, cascade) = ("51".repeat(49_950), "3".repeat(99_900));
     assert!(throws == vec![format!("{shower}2{cascade}"); 13].join("4"));
+
+    let (cues, finished) = planned(&format!("z{} --finish z", parts.repeat(13)));
+    let cue = "Finish: throw z on beat 2597426 (L), caught on beat 2597461 (R)";
+    assert!(cues.ends_with(&format!("\n{cue}\n2597426 beats in all")));
+    assert!(finished == throws + "z");
 }
 
 #[test]
