@@ -59,12 +59,34 @@ beats.
     $ animator act 5 3 900 612
     part B has a throw of 9, which is above your limit of 5
 
+To end an act by sending one ball up, make `--finish THROW` the last two arguments. That's one more
+throw of 1 to 35, as a number or a letter, marked `!`. The act before it never changes, so a finish
+is refused if it's above your highest throw, would land with another ball, or falls on an empty hand
+because the last pattern starts with a 0.
+
+    $ animator act 8 4:1 71:1 --finish 8
+    A: 4 for 1 beat, from beat 1 (R)
+    A to B: throw 56 (leave A before its beat 1, enter B at its beat 1)
+    B: 71 for 2 beats, from beat 4 (L)
+    Finish: throw 8 on beat 6 (L), caught on beat 14 (L)
+    6 beats in all
+
+    pattern A + + B B !
+    hand    R L R L R L
+    throw   4 5 6 7 1 8
+    ball 1  4-------1-8-
+    ball 2    5---------
+    ball 3      6-------
+    ball 4        7-----
+    $ animator act 8 4:1 71:1 --finish 5
+    the finish on beat 6 would land on beat 11, when another ball is due
+
 ## Call it from Rust
 
 Add `stet_siteswap = { path = "dist/rust" }` to your dependencies.
 
 ```rust
-use stet_siteswap::{plan_act, plan_routine, write_throws, Part, Pattern};
+use stet_siteswap::{plan_act, plan_finished_act, plan_routine, write_throws, Part, Pattern};
 
 fn main() -> Result<(), Box<dyn std::error::Error>> {
     let routine = plan_routine(&Pattern::parse("3")?, &Pattern::parse("51")?, 5)?;
@@ -78,14 +100,19 @@ fn main() -> Result<(), Box<dyn std::error::Error>> {
     assert_eq!(act.stretches[0], [4, 4]);
     assert_eq!(act.transitions[0].throws, [5, 6]);
     println!("{}", write_throws(&act.throws()?)?); // 445671717171
+
+    let finished = plan_finished_act(&[&fountain, &shower], 7, 6)?;
+    assert_eq!((&finished.act, finished.finish), (&act, 6));
+    println!("{}", write_throws(&finished.throws()?)?); // 4456717171716
     Ok(())
 }
 ```
 
 `Pattern::parse` fails with a `NotationError`, or an `Unjugglable` that lists the collisions.
 `plan_routine` fails with a `NoRoutine`, `Part::new` with a `BadRounds` and `plan_act` with a
-`NoAct`. Each has its details as fields, and prints as a sentence. To name parts as you read them,
-ask `check_part_count` first, and then `part_letter`.
+`NoAct`. `plan_finished_act` takes the limit and then the finish, and fails with a `NoAct` or a
+`BadFinish`. Each has its details as fields, and prints as a sentence. To name parts as you read
+them, ask `check_part_count` first, and then `part_letter`.
 
 Planning takes time in proportion to the two patterns' lengths multiplied together: about 10 ms for
 1,000 throws each, a second for 10,000, and nearly three minutes for 100,000. An act takes about
@@ -124,6 +151,12 @@ For patterns of any length:
   2 to 26 parts, a part's ball count differs from the first's, or a part is above the limit, in that
   order. The refusal gives the number of parts, or the first such part with both ball counts or its
   highest throw.
+- An act with a finish is the very act that's planned without it, and then the throw that was asked
+  for. It too can be juggled, with no two balls landing on one beat and no throw above the limit.
+- Any refusal of the act itself comes first, unchanged. After that, a finish is refused exactly when
+  it isn't 1 to 35, is above the limit, or can't be thrown after the act, in that order. The last is
+  reported as an empty hand if the last pattern starts with a 0, and otherwise as a collision. The
+  refusal gives the throw and any limit that it's above, or its beat and any beat where it collides.
 - Checking and planning always finish, and never panic, unless memory runs out.
 
 The proofs stop at the values that the Stet functions return. They take what counts as a space from
@@ -134,8 +167,9 @@ Stet's own library, and don't cover the sentences that failures print as, or any
 - The wording of messages, the parts' letters, and the fields as a Rust caller gets them.
 - That 26 patterns of 100 throws are planned in under a second.
 - The animator's diagrams and cue sheets. The tests read every row of every wrapped block back,
-  compare it with the library's routine or act, and follow each ball from throw to throw.
-- How it reads an act's parts and counts, and names the one that it can't use.
+  compare it with the library's routine or act, and follow each ball from throw to throw. That
+  includes a finish, and the beat and hand that catch it.
+- How it reads an act's parts, counts and finish, and names the one that it can't use.
 - Its marks under a pattern that can't be juggled, which are compared with the tests' own count of
   where throws land.
 - Its commands, including when they can't print.
@@ -147,4 +181,5 @@ The tests also compare the library with a slow model that moves real balls and t
 They agree on the exit, the throws and the entry between all patterns of up to four throws with none
 above 7, and for 1,200 random pairs of 5 to 12 throws. The model also juggles every act that
 shortest transitions can make. They agree on the best for any three patterns of up to three throws
-with none above 5, and for 1,000 random acts of 2 to 6 parts.
+with none above 5, and for 1,000 random acts of 2 to 6 parts. For 300 more, they agree on
+which finishes can be thrown.
