@@ -4,8 +4,8 @@
 - Should a finish be let off my limit? The ticket allows 1 to 35, but rule 8 allows no throw above
   the limit, so for now `act 5 3 3 --finish 7` is refused. A higher limit changes no other throw.
 - May a finish land on the beat of a ball that a very short act hasn't thrown yet, as in
-  `act 5 5:1 5:1 --finish 1`? For now it's refused. An act starts with the balls in the air as they'd
-  be for its first pattern, and its transitions keep clear of those too.
+  `act 5 5:1 5:1 --finish 1`? For now it's refused. An act starts with the balls in the air as
+  they'd be for its first pattern, and its transitions keep clear of those too.
 
 ## Rules that must always hold
 1. Every routine I'm offered can really be juggled: no two balls land on the same beat.

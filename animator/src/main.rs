@@ -177,7 +177,7 @@ fn parse_limit(text: &str) -> Result<i64> {
     parse_height(text, "the highest throw")
 }
 
-/// Splits an act's parts from its finish, if she asked for one, which may turn out to be unreadable.
+/// Splits an act's parts from its finish, if she asked for one. That may be unreadable.
 fn split_finish<'a>(args: &'a [&'a str]) -> (&'a [&'a str], Option<Result<i64>>) {
     match args {
         [parts @ .., "--finish", throw] => (parts, Some(parse_height(throw, "the finish"))),
