@@ -123,9 +123,10 @@ that for each transition: 26 patterns take about 10 ms at 100 throws each, and h
 
 For patterns of any length:
 - A text is read as one throw for each digit or letter, in order, with spaces left out. It's refused
-  as notation exactly when it has no throws or has any other character, and then the first of those
-  is named. Throws are written as one digit or small letter each, and read back the same. So
-  does a `Pattern`'s text, which is what the animator saves.
+  as notation exactly when it has no throws or has any other character. The refusal names the first
+  such character.
+- Throws are written as one digit or small letter each, and read back the same. That includes a
+  `Pattern`'s text, which is what the animator saves.
 - Once its throws are read, a pattern is refused exactly when two of them land together, where a 0
   lands on its own beat. Every such group is reported once, and nothing else is. `Pattern.throws`,
   and the `throws` of an `Unjugglable`, are the ones that were typed.
@@ -142,9 +143,10 @@ For patterns of any length:
   that's too high, and its highest throw. A pattern's ball count is the average of its throws.
 - An act can be juggled from start to end, with the balls in the air as they'd be for its first
   pattern. No two land on the same beat, and no throw is above the limit.
-- It's the parts' own throws in order, from the first one's first throw to the end of a round of the
-  last, with only shortest transitions between them. Each part lasts its rounds' worth of beats, or
-  as long as a routine's stretch must if it has no count, and then only until its exit comes up.
+- An act is its parts' own throws in order, with only shortest transitions between them. It starts
+  on the first part's first throw, and ends with the last throw of a round of the last part.
+- Each part lasts its rounds' worth of beats, and then only until its exit comes up. Without a
+  count, it has the same minimum as a stretch of a routine.
 - No such act has fewer beats. Among those with as few, the first transition has the earliest exit,
   then the earliest entry, then the lowest throws in turn, and then likewise the second, and so on.
 - A count is refused exactly when it isn't 1 to 999. An act is refused exactly when it doesn't have
@@ -154,9 +156,13 @@ For patterns of any length:
 - An act with a finish is the very act that's planned without it, and then the throw that was asked
   for. It too can be juggled, with no two balls landing on one beat and no throw above the limit.
 - Any refusal of the act itself comes first, unchanged. After that, a finish is refused exactly when
-  it isn't 1 to 35, is above the limit, or can't be thrown after the act, in that order. The last is
-  reported as an empty hand if the last pattern starts with a 0, and otherwise as a collision. The
-  refusal gives the throw and any limit that it's above, or its beat and any beat where it collides.
+  one of these is true, and the refusal is for the first:
+  1. It isn't 1 to 35. The refusal gives the throw.
+  2. It's above the limit. The refusal gives the throw and the limit.
+  3. The hand is empty, because the last pattern starts with a 0. The refusal gives the beat.
+  4. Another ball is due when it would land. The refusal gives the beats of the throw and the
+     landing. In a very short act, that ball may be one that counts as in the air from the start,
+     and hasn't been thrown yet.
 - Checking and planning always finish, and never panic, unless memory runs out.
 
 The proofs stop at the values that the Stet functions return. They take what counts as a space from
