@@ -1,11 +1,7 @@
 # Notes
 
 ## Open questions
-- Should a finish be let off my limit? The ticket allows 1 to 35, but rule 8 allows no throw above
-  the limit, so for now `act 5 3 3 --finish 7` is refused. A higher limit changes no other throw.
-- May a finish land on the beat of a ball that a very short act hasn't thrown yet, as in
-  `act 5 5:1 5:1 --finish 1`? For now it's refused. An act starts with the balls in the air as
-  they'd be for its first pattern, and its transitions keep clear of those too.
+None.
 
 ## Rules that must always hold
 1. Every routine I'm offered can really be juggled: no two balls land on the same beat.
@@ -66,6 +62,12 @@
 - If none of those is true, a finish is refused for the first of these that is: it's missing or
   can't be read; it isn't 1 to 35; it's above the limit; the hand is empty on its beat, because the
   last pattern starts with a 0; another ball is due on the beat where it would land.
+- A finish is held to my limit, so `act 5 3 3 --finish 7` is refused.
+- A finish can't land on the beat of a ball that hasn't been thrown yet, as in
+  `act 5 5:1 5:1 --finish 1`. An act starts with the balls in the air as they'd be for its first
+  pattern, and its transitions keep clear of those too.
+- A finish is refused if the last pattern, as written, starts with a 0. So an act that ends with 045
+  can't have one, though one that ends with 450 can.
 - `--finish THROW` are an act's last two arguments, and aren't parts. Nor is a `--finish` that comes
   last with no throw. Anywhere else it's refused as a bad part.
 - The animator takes a count after a colon, in digits alone, so `3:02` is two rounds and `3:+2` is

@@ -279,6 +279,20 @@ fn refuses_a_finish_that_she_could_not_juggle() {
 }
 
 #[test]
+fn a_finish_keeps_clear_of_a_ball_that_has_not_been_thrown_yet() {
+    let collision = "the finish on beat 3 would land on beat 4, when another ball is due\n";
+    assert_eq!(act("5 5:1 5:1 --finish 1"), refused(collision));
+}
+
+#[test]
+fn a_finish_follows_the_last_pattern_as_it_is_written() {
+    let (code, _, error) = act("9 3 045 --finish 5");
+    assert_eq!(code, 1);
+    assert!(error.starts_with("the finish needs a ball, but your hand is empty"));
+    assert!(planned("9 3 450 --finish 5").1.ends_with("4505"));
+}
+
+#[test]
 fn refuses_a_finish_among_the_parts() {
     let misplaced = |letter| {
         refused(&format!(
