@@ -25,6 +25,13 @@ fn a_routine_counts_its_beats_from_0() {
 }
 
 #[test]
+fn a_caller_may_pass_any_limit() {
+    let routine = plan_routine(&pattern("3"), &pattern("51"), 531).unwrap();
+    assert_eq!(routine.way_in.throws, [4]);
+    assert_eq!(routine.way_out.throws, [2]);
+}
+
+#[test]
 fn a_pattern_has_the_throws_that_were_typed() {
     assert_eq!(pattern(" 1 B").throws().unwrap(), [1, 11]);
 }

@@ -1,0 +1,46 @@
+//! How the animator reads her highest throw and her finish.
+
+mod common;
+
+use common::{refused, run, Outcome};
+
+fn typed(line: &str) -> Outcome {
+    run(&line.split(' ').collect::<Vec<_>>())
+}
+
+fn bad_routine_limit(number: &str) -> Outcome {
+    refused(&format!(
+        "the highest throw can be 0 to 35, and not {number}\n"
+    ))
+}
+
+fn bad_act_limit(number: &str) -> Outcome {
+    refused(&format!(
+        "the highest throw can be 0 to 35, and not {number}: it comes before the parts\n"
+    ))
+}
+
+#[test]
+fn a_forgotten_highest_throw_does_not_take_the_first_part() {
+    assert_eq!(typed("act 531 3 51"), bad_act_limit("531"));
+    assert_eq!(typed("act 51 3 531 441"), bad_act_limit("51"));
+    assert_eq!(typed("act 36 3 51"), bad_act_limit("36"));
+}
+
+#[test]
+fn a_highest_throw_above_35_is_refused_where_an_unreadable_one_is() {
+    assert_eq!(typed("act 531 3"), bad_act_limit("531"));
+    assert_eq!(typed("routine 3 71 36"), bad_routine_limit("36"));
+    assert_eq!(typed("routine 3 532 36"), typed("check 532"));
+}
+
+#[test]
+fn the_highest_throw_can_be_0_or_35() {
+    let plain = typed("act 5 3 51");
+    assert!(plain.1.contains("\n10 beats in all\n"));
+    assert_eq!(typed("act 35 3 51"), plain);
+    assert_eq!(typed("act z 3 51"), plain);
+    assert!(typed("routine 0 0 0")
+        .1
+        .starts_with("A is 0, and B is 0.\n"));
+}
