@@ -44,3 +44,26 @@ fn the_highest_throw_can_be_0_or_35() {
         .1
         .starts_with("A is 0, and B is 0.\n"));
 }
+
+/// A 0 can be juggled under any limit, so only the number itself can be refused.
+fn assert_limit_is_0_to_35(text: &str, is_in_range: bool) {
+    for (line, refusal) in [
+        ("routine 0 0 LIMIT", bad_routine_limit(text)),
+        ("act LIMIT 0 0", bad_act_limit(text)),
+    ] {
+        let expected = if is_in_range {
+            typed(&line.replace("LIMIT", "0"))
+        } else {
+            refusal
+        };
+        assert_eq!(typed(&line.replace("LIMIT", text)), expected);
+    }
+}
+
+#[test]
+fn every_command_takes_just_0_to_35_as_the_highest_throw() {
+    // These include every pattern of up to three digits, and numbers that wrap round to a throw.
+    for number in (0..1000).chain([65_541, 97_531, 123_456_789, u32::MAX]) {
+        assert_limit_is_0_to_35(&number.to_string(), number <= 35);
+    }
+}
