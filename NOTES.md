@@ -13,7 +13,7 @@ None.
 5. A pattern is only refused if it can't be juggled, and then I'm shown the throws that land
    together.
 6. I always get a routine, unless the ball counts differ or a pattern is above my limit. Then I'm
-   told which.
+   told which. The animator also refuses a limit that isn't 0 to 35, here and in an act.
 7. Saving a pattern never loses my others.
 8. Every act can really be juggled from start to end, with no two balls landing on one beat and no
    throw above my limit. That includes its finish.
@@ -55,10 +55,11 @@ None.
 - An act's transitions are as short as a routine's, and are chosen together so that it has the
   fewest beats. Remaining ties go to the first transition's earliest exit, then its earliest entry,
   then its lowest throws in turn, then likewise the second transition, and so on.
-- An act is refused for the first of these that's true: the highest throw can't be read; there are
-  too few or too many parts; a part has a bad pattern or count; a part's ball count differs from
-  A's; a part is above the limit. The first such part is named, with both ball counts or its highest
-  throw.
+- The animator refuses a routine's highest throw after a bad pattern, and before the ball counts.
+- An act is refused for the first of these that's true: the animator can't read the highest throw,
+  or it isn't 0 to 35; there are too few or too many parts; a part has a bad pattern or count; a
+  part's ball count differs from A's; a part is above the limit. The first such part is named, with
+  both ball counts or its highest throw.
 - If none of those is true, a finish is refused for the first of these that is: it's missing or
   can't be read; it isn't 1 to 35; it's above the limit; the hand is empty on its beat, because the
   last pattern starts with a 0; another ball is due on the beat where it would land.

@@ -59,6 +59,13 @@ beats.
     $ animator act 5 3 900 612
     part B has a throw of 9, which is above your limit of 5
 
+In an act or a routine, your highest throw is 0 to 35, as a number or a letter. So if you forget it,
+an act is usually refused. **But a first pattern such as `5`, `b` or `31` still looks like a highest
+throw,** and is taken for one: `animator act 5 3 51` has just two parts.
+
+    $ animator act 531 3 51
+    the highest throw can be 0 to 35, and not 531: it comes before the parts
+
 To end an act by sending one ball up, make `--finish THROW` the last two arguments. That's one more
 throw of 1 to 35, as a number or a letter, marked `!`. The act before it never changes, so a finish
 is refused if it's above your highest throw, would land with another ball, or falls on an empty hand
@@ -112,7 +119,7 @@ fn main() -> Result<(), Box<dyn std::error::Error>> {
 `plan_routine` fails with a `NoRoutine`, `Part::new` with a `BadRounds` and `plan_act` with a
 `NoAct`. `plan_finished_act` takes the limit and then the finish, and fails with a `NoAct` or a
 `BadFinish`. Each has its details as fields, and prints as a sentence. To name parts as you read
-them, ask `check_part_count` first, and then `part_letter`.
+them, ask `check_part_count` first, and then `part_letter`. The library takes any limit.
 
 Planning takes time in proportion to the two patterns' lengths multiplied together: about 10 ms for
 1,000 throws each, a second for 10,000, and nearly three minutes for 100,000. An act takes about
@@ -175,7 +182,8 @@ Stet's own library, and don't cover the sentences that failures print as, or any
 - The animator's diagrams and cue sheets. The tests read every row of every wrapped block back,
   compare it with the library's routine or act, and follow each ball from throw to throw. That
   includes a finish, and the beat and hand that catch it.
-- How it reads an act's parts, counts and finish, and names the one that it can't use.
+- How it reads the highest throw and an act's parts, counts and finish, and names the one that it
+  can't use.
 - Its marks under a pattern that can't be juggled, which are compared with the tests' own count of
   where throws land.
 - Its commands, including when they can't print.

@@ -68,7 +68,7 @@ fn check(text: &str) -> Result<()> {
 
 fn routine(first: &str, second: &str, limit: &str) -> Result<()> {
     let (first, second) = (parse(first)?, parse(second)?);
-    let routine = plan_routine(&first, &second, parse_limit(limit)?)?;
+    let routine = plan_routine(&first, &second, parse_limit(limit, "")?)?;
     print(format_args!(
         "A is {first}, and B is {second}.\nWay in:  {}\nWay out: {}\n{}",
         directions(&routine.way_in, 'A', 'B')?,
@@ -78,7 +78,7 @@ fn routine(first: &str, second: &str, limit: &str) -> Result<()> {
 }
 
 fn act(limit: &str, args: &[&str]) -> Result<()> {
-    let limit = parse_limit(limit)?;
+    let limit = parse_limit(limit, ": it comes before the parts")?;
     let (texts, finish) = split_finish(args);
     check_part_count(texts.len())?;
     let (mut patterns, mut parts) = (Vec::new(), Vec::new());
@@ -173,8 +173,13 @@ fn parse_height(text: &str, purpose: &str) -> Result<i64> {
     height.ok_or_else(|| format!("can't read {text:?} as {purpose}: use a number such as 7").into())
 }
 
-fn parse_limit(text: &str) -> Result<i64> {
-    parse_height(text, "the highest throw")
+/// The library takes any limit, but one above 35 is likely to be a pattern in the wrong place. That
+/// refusal ends with `hint`.
+fn parse_limit(text: &str, hint: &str) -> Result<i64> {
+    match parse_height(text, "the highest throw")? {
+        limit @ 0..=35 => Ok(limit),
+        _ => Err(format!("the highest throw can be 0 to 35, and not {text}{hint}").into()),
+    }
 }
 
 /// Splits an act's parts from its finish, if she asked for one. That may be unreadable.
