@@ -38,3 +38,54 @@ fn every_command_refuses_a_damaged_file_until_it_is_saved_again() {
     put(&folder, "@a", "531\r\n\r\n");
     assert_eq!(here("check @a"), whole);
 }
+
+#[test]
+fn a_file_that_is_cut_anywhere_is_never_another_pattern() {
+    let folder = empty_folder("cut");
+    // Most of these begin with other patterns. The last has a space of two bytes.
+    for pattern in ["531", "333333", "97531", "123456789", "b1", "5\u{a0}1"] {
+        for ending in ["\n", "\r\n"] {
+            let whole = format!("{pattern}{ending}").into_bytes();
+            for size in 0..whole.len() {
+                put(&folder, "@a", &whole[..size]);
+                let found = run_in(&folder, &["check", "@a"]);
+                assert_eq!(found, refused(&damaged("@a")), "{pattern} cut to {size}");
+            }
+            put(&folder, "@a", whole);
+            let found = run_in(&folder, &["check", "@a"]);
+            assert_eq!(found, run_in(&folder, &["check", pattern]));
+        }
+    }
+}
+
+#[test]
+fn a_file_is_used_just_when_it_has_one_line_of_throws_and_a_last_line_break() {
+    let folder = empty_folder("lines");
+    // Each file is up to three of these lines. Any of them can be juggled after any other.
+    let lines = ["", " \t\u{a0}", "531", " 4 4 1 "];
+    let mut files: Vec<Vec<&str>> = Vec::new();
+    for first in lines {
+        files.push(vec![first]);
+        for second in lines {
+            files.push(vec![first, second]);
+            files.extend(lines.map(|third| vec![first, second, third]));
+        }
+    }
+    for file in files {
+        let throws = file.iter().filter(|line| line.contains('1'));
+        let expected = match throws.collect::<Vec<_>>()[..] {
+            [pattern] => run_in(&folder, &["check", pattern]),
+            _ => refused(&damaged("@a")),
+        };
+        for between in [
+            "\n", "\r\n", "\r", "\x0b", "\x0c", "\u{85}", "\u{2028}", "\u{2029}",
+        ] {
+            let text = file.join(between);
+            put(&folder, "@a", format!("{text}\n"));
+            assert_eq!(run_in(&folder, &["check", "@a"]), expected, "{text:?}");
+            put(&folder, "@a", format!("{text} "));
+            let unended = run_in(&folder, &["check", "@a"]);
+            assert_eq!(unended, refused(&damaged("@a")), "{text:?}");
+        }
+    }
+}
