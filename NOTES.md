@@ -24,6 +24,8 @@ None.
     I'm told which.
 11. An act with a finish ends with the very throw that I asked for.
 12. Asking for a finish changes no throw before it.
+13. A saved file that's cut short, or has a second line of throws, is never taken for another
+    pattern.
 
 ## Other rules
 - Only plain siteswap is read, with one throw on each beat: no multiplex or synchronous patterns.
@@ -84,6 +86,8 @@ None.
 - It keeps each saved pattern in a file in saved-patterns/, in the folder where it's run. A name is
   @ and then small letters, digits or hyphens. Saving under a name that's in use replaces that
   pattern, and one that can't be juggled isn't saved.
+- A saved file has to end with a line feed. Before that, a lone carriage return or any other Unicode
+  line break also starts a new line. A line of nothing but spaces or tabs is blank.
 - `list` stops at a saved file that it can't read, and names it. The others can still be used.
 - It only reports a plain "saved" once a power cut can't undo the save, or the system has no way to
   sync the folder. If the sync fails, it says that the pattern is saved but at risk, and exits with

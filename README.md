@@ -88,6 +88,13 @@ because the last pattern starts with a 0.
     $ animator act 8 4:1 71:1 --finish 5
     the finish on beat 6 would land on beat 11, when another ball is due
 
+## Saved patterns
+
+Each is a file in saved-patterns/, such as saved-patterns/@shower, and you can edit it by hand. **It
+has to end with a line break, and have exactly one line that isn't blank.** Windows line ends are
+fine. Any other file is damaged: a command that reads it names it, and exits with 1. Saving over it
+mends it.
+
 ## Call it from Rust
 
 Add `stet_siteswap = { path = "dist/rust" }` to your dependencies.
@@ -190,6 +197,8 @@ Stet's own library, and don't cover the sentences that failures print as, or any
 - Its saved patterns. On Linux, each write, sync and rename of a save is in turn made to fail,
   killed and interrupted by another save. No test really cuts the power, but they check that a save
   syncs everything that a power cut could undo.
+- That it refuses a damaged file. The tests cut files at every byte, and mix blank lines with lines
+  of throws.
 
 The tests also compare the library with a slow model that moves real balls and tries every throw.
 They agree on the exit, the throws and the entry between all patterns of up to four throws with none

@@ -7,6 +7,9 @@ use std::path::{Path, PathBuf};
 
 const FOLDER: &str = "saved-patterns";
 
+/// Any of these starts a new line in some editor, though the library would take it for a space.
+const LINE_BREAKS: [char; 7] = ['\n', '\r', '\x0b', '\x0c', '\u{85}', '\u{2028}', '\u{2029}'];
+
 /// Names begin with @, since a word such as "shower" would also be siteswap.
 pub fn is_name(text: &str) -> bool {
     text.starts_with('@')
@@ -72,14 +75,23 @@ fn new_draft() -> io::Result<(PathBuf, File)> {
     }
 }
 
+/// Returns a saved file's one line of throws. Only its last line break shows that it's all there.
 pub fn load(name: &str) -> Result<String> {
-    match fs::read_to_string(path_of(name)?) {
-        Ok(text) => Ok(text.trim_end().to_string()),
-        Err(error) if error.kind() == ErrorKind::NotFound => {
-            Err(format!("no pattern is saved as {name}").into())
+    let unreadable = |error: io::Error| match error.kind() {
+        ErrorKind::NotFound => format!("no pattern is saved as {name}"),
+        _ => format!("can't load {name}: {error}"),
+    };
+    let bytes = fs::read(path_of(name)?).map_err(unreadable)?;
+    // This comes before decoding, since a cut may fall inside a character.
+    if bytes.ends_with(b"\n") {
+        let text = io::read_to_string(&bytes[..]).map_err(unreadable)?;
+        let lines = text.split(LINE_BREAKS).map(str::trim_end);
+        if let [line] = lines.filter(|line| !line.is_empty()).collect::<Vec<_>>()[..] {
+            return Ok(line.to_string());
         }
-        Err(error) => Err(format!("can't load {name}: {error}").into()),
     }
+    let rule = "its file needs just one line of throws, ending with a line break";
+    Err(format!("{name} is damaged, so save it again: {rule}").into())
 }
 
 /// Returns the saved names, in order.
