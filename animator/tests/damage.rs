@@ -89,3 +89,35 @@ fn a_file_is_used_just_when_it_has_one_line_of_throws_and_a_last_line_break() {
         }
     }
 }
+
+#[test]
+fn lists_the_patterns_that_she_can_use_and_then_names_the_others() {
+    let folder = empty_folder("list-damaged");
+    let here = |args: &[&str]| run_in(&folder, args);
+    let path = |name| folder.join("saved-patterns").join(name);
+    assert_eq!(here(&["save", "@a", "3"]).0, 0);
+    assert_eq!(here(&["save", "@z", "51"]).0, 0);
+    put(&folder, "@b", "");
+    put(&folder, "@c", "532\n");
+    put(&folder, "@d", "531\n441\n");
+    fs::create_dir(path("@e")).unwrap();
+
+    let others = [
+        &damaged("@b"),
+        "can't use @c: 532 can't be juggled: \
+         the 3 on beat 2 and the 2 on beat 3 would land together\n",
+        &damaged("@d"),
+        "can't load @e: Is a directory (os error 21)\n",
+    ];
+    assert_eq!(
+        here(&["list"]),
+        (1, "@a 3\n@z 51\n".into(), others.concat())
+    );
+    assert_eq!(here(&["check", "@c"]), here(&["check", "532"]));
+
+    for name in ["@b", "@c", "@d"] {
+        fs::remove_file(path(name)).unwrap();
+    }
+    fs::remove_dir(path("@e")).unwrap();
+    assert_eq!(here(&["list"]), printed("@a 3\n@z 51\n"));
+}
