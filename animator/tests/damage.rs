@@ -121,3 +121,37 @@ fn lists_the_patterns_that_she_can_use_and_then_names_the_others() {
     fs::remove_dir(path("@e")).unwrap();
     assert_eq!(here(&["list"]), printed("@a 3\n@z 51\n"));
 }
+
+#[test]
+fn a_name_is_listed_just_when_it_can_be_checked_whatever_is_beside_it() {
+    let kinds: [fn(&Path) -> std::io::Result<()>; 9] = [
+        |path| fs::write(path, "B 1\n"),
+        |path| fs::write(path, "\r\nB 1\r\n \r\n"),
+        |path| fs::write(path, "532\n"),
+        |path| fs::write(path, "5,1\n"),
+        |path| fs::write(path, "53"),
+        |path| fs::write(path, "531\n441\n"),
+        |path| fs::write(path, b"5\xff\n"),
+        |path| fs::create_dir(path),
+        |path| std::os::unix::fs::symlink("gone", path),
+    ];
+    for first in kinds {
+        for second in kinds {
+            let folder = empty_folder("list-any");
+            put(&folder, "@b", "B 1\n");
+            first(&folder.join("saved-patterns/@a")).unwrap();
+            second(&folder.join("saved-patterns/@c")).unwrap();
+            let (usable, others): (Vec<_>, Vec<_>) = ["@a", "@b", "@c"]
+                .into_iter()
+                .partition(|name| run_in(&folder, &["check", name]).0 == 0);
+
+            let (code, listed, error) = run_in(&folder, &["list"]);
+            let lines = usable.iter().map(|name| format!("{name} B 1\n"));
+            assert_eq!(listed, lines.collect::<String>());
+            let named = error.match_indices('@').map(|(at, _)| &error[at..at + 2]);
+            assert_eq!(named.collect::<Vec<_>>(), others);
+            assert_eq!(error.lines().count(), others.len());
+            assert_eq!(code, if others.is_empty() { 0 } else { 1 });
+        }
+    }
+}
