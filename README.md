@@ -95,6 +95,9 @@ has to end with a line break, and have exactly one line that isn't blank.** Wind
 fine. Any other file is damaged: a command that reads it names it, and exits with 1. Saving over it
 mends it.
 
+`list` prints only the patterns that you can use, in order. Then it names each other file on
+standard error, and exits with 1 if there were any.
+
 ## Call it from Rust
 
 Add `stet_siteswap = { path = "dist/rust" }` to your dependencies.
@@ -198,7 +201,7 @@ Stet's own library, and don't cover the sentences that failures print as, or any
   killed and interrupted by another save. No test really cuts the power, but they check that a save
   syncs everything that a power cut could undo.
 - That it refuses a damaged file. The tests cut files at every byte, and mix blank lines with lines
-  of throws.
+  of throws. They also check that `list` shows just the names that `check` takes.
 
 The tests also compare the library with a slow model that moves real balls and tries every throw.
 They agree on the exit, the throws and the entry between all patterns of up to four throws with none

@@ -116,10 +116,26 @@ fn save(name: &str, text: &str) -> Result<()> {
     print(format!("saved {pattern} as {name}\n"))
 }
 
+/// Prints the patterns that she can use, and then fails with a line for each of the others.
 fn list() -> Result<()> {
-    let line = |name: &String| Ok(format!("{name} {}\n", saved::load(name)?));
-    let lines: Result<String> = saved::names()?.iter().map(line).collect();
-    print(lines?)
+    let (mut lines, mut problems) = (String::new(), Vec::new());
+    for name in saved::names()? {
+        match saved::load(&name) {
+            Ok(text) => match Pattern::parse(&text) {
+                Ok(_) => lines += &format!("{name} {text}\n"),
+                Err(error) => problems.push(format!("can't use {name}: {error}")),
+            },
+            Err(error) => problems.push(error.to_string()),
+        }
+    }
+    if let Err(error) = print(lines) {
+        problems.push(error.to_string());
+    }
+    if problems.is_empty() {
+        Ok(())
+    } else {
+        Err(problems.join("\n").into())
+    }
 }
 
 fn cue_sheet(patterns: &[Pattern], act: &Act, finish: Option<u8>) -> Result<String> {

@@ -155,3 +155,22 @@ fn a_name_is_listed_just_when_it_can_be_checked_whatever_is_beside_it() {
         }
     }
 }
+
+#[test]
+#[cfg(target_os = "linux")]
+fn list_names_a_damaged_file_even_if_it_cannot_print_or_its_reader_has_gone() {
+    use common::{animator, outcome_of};
+    use std::os::{fd::OwnedFd, unix::net::UnixStream};
+
+    let folder = empty_folder("list-unprinted");
+    put(&folder, "@a", "3\n");
+    put(&folder, "@b", "5");
+    let full = fs::File::create("/dev/full").unwrap();
+    let both = damaged("@b") + "can't print: No space left on device (os error 28)\n";
+    let found = outcome_of(animator(&folder, &["list"]).stdout(full));
+    assert_eq!(found, refused(&both));
+
+    let unread = OwnedFd::from(UnixStream::pair().unwrap().0);
+    let found = outcome_of(animator(&folder, &["list"]).stdout(unread));
+    assert_eq!(found, refused(&damaged("@b")));
+}
