@@ -4,8 +4,11 @@
 
 mod common;
 
-use common::{animator, empty_folder, outcome_of, printed, refused, run_in};
+use common::{animator, empty_folder, outcome_of, printed, refused, run_in, Outcome};
 use std::fs::{self, File};
+use std::os::{fd::OwnedFd, unix::net::UnixStream};
+use std::path::Path;
+use std::process::Command;
 
 /// The save comes first, so that there's something to list.
 const COMMANDS: [&str; 6] = [
@@ -27,6 +30,51 @@ fn an_output_that_is_open_only_for_reading_is_reported() {
         let found = outcome_of(command.stdout(File::open(&cues).unwrap()));
         let expected = "can't print: Bad file descriptor (os error 9)\n";
         assert_eq!(found, refused(expected), "{line}");
+    }
+    assert_eq!(run_in(&folder, &["list"]), printed("@q 441\n"));
+}
+
+/// Runs a shell script, in which "$@" is the animator with this line's arguments.
+fn run_by_shell(folder: &Path, script: &str, line: &str) -> Outcome {
+    let mut shell = Command::new("sh");
+    shell.args(["-c", script, "sh", env!("CARGO_BIN_EXE_animator")]);
+    outcome_of(shell.args(line.split(' ')).current_dir(folder))
+}
+
+#[test]
+fn every_command_fails_whenever_an_open_output_will_not_take_all_of_its_answer() {
+    for (script, reason) in [
+        (
+            r#""$@" >/dev/full"#,
+            "No space left on device (os error 28)",
+        ),
+        (r#""$@" 1</dev/null"#, "Bad file descriptor (os error 9)"),
+        (r#""$@" 1<."#, "Bad file descriptor (os error 9)"),
+        (r#": | "$@" 1<&0"#, "Bad file descriptor (os error 9)"),
+        // A file may have 512 bytes, so this one takes just the start of the answer.
+        (
+            r#"printf %510s '' >out; ulimit -f 1; "$@" >>out"#,
+            "File too large (os error 27)",
+        ),
+    ] {
+        let folder = empty_folder("unprinted");
+        for line in COMMANDS {
+            let expected = refused(&format!("can't print: {reason}\n"));
+            let found = run_by_shell(&folder, script, line);
+            assert_eq!(found, expected, "{line} in {script}");
+        }
+        assert_eq!(run_in(&folder, &["list"]), printed("@q 441\n"));
+    }
+}
+
+#[test]
+fn every_command_ends_quietly_if_its_reader_has_gone_or_its_output_is_closed() {
+    let folder = empty_folder("unread");
+    for line in COMMANDS {
+        let unread = OwnedFd::from(UnixStream::pair().unwrap().0);
+        let mut command = animator(&folder, &line.split(' ').collect::<Vec<_>>());
+        assert_eq!(outcome_of(command.stdout(unread)), printed(""), "{line}");
+        assert_eq!(run_by_shell(&folder, r#""$@" >&-"#, line), printed(""));
     }
     assert_eq!(run_in(&folder, &["list"]), printed("@q 441\n"));
 }
