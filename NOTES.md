@@ -27,6 +27,8 @@
 12. Asking for a finish changes no throw before it.
 13. A saved file that's cut short, or has a second line of throws, is never taken for another
     pattern.
+14. The animator exits with 1 whenever an open output won't take its answer, unless the reader
+    stopped early.
 
 ## Other rules
 - Only plain siteswap is read, with one throw on each beat: no multiplex or synchronous patterns.
@@ -98,3 +100,6 @@
   .draft file, which is never listed and can be deleted when no save is running.
 - It exits with 1 when it refuses something or can't print its answer, and with 2 for a command that
   it doesn't know. If its reader stops early, as `head` does, it ends quietly with 0.
+- An output that's closed altogether, as by `>&-`, counts as thrown away, and isn't a failure. Nor
+  can `list` fail to print when it has no patterns to show.
+- A pattern stays saved even if `save` can't print that it is.

@@ -196,7 +196,8 @@ Stet's own library, and don't cover the sentences that failures print as, or any
   can't use.
 - Its marks under a pattern that can't be juggled, which are compared with the tests' own count of
   where throws land.
-- Its commands, including when they can't print.
+- Its commands, including when they can't print because the output is full, is open only for reading
+  or reaches the limit on a file's size.
 - Its saved patterns. On Linux, each write, sync and rename of a save is in turn made to fail,
   killed and interrupted by another save. No test really cuts the power, but they check that a save
   syncs everything that a power cut could undo.

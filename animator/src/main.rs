@@ -1,11 +1,13 @@
 //! A small juggling animator, which calls the siteswap library.
 
 mod diagram;
+mod output;
 mod saved;
 
+use output::print;
 use std::error::Error;
 use std::fmt::Display;
-use std::io::{self, BufWriter, ErrorKind, Write};
+use std::io::{self, Write};
 use std::process::ExitCode;
 use stet_siteswap::{
     check_part_count, part_letter, plan_act, plan_finished_act, plan_routine, stet, write_throws,
@@ -42,17 +44,6 @@ fn main() -> ExitCode {
     match outcome {
         Ok(()) => ExitCode::SUCCESS,
         Err(error) => fail(error, 1),
-    }
-}
-
-/// A reader that stops early, as `head` does, isn't a failure.
-fn print(report: impl Display) -> Result<()> {
-    let mut out = BufWriter::new(io::stdout());
-    match write!(out, "{report}").and_then(|()| out.flush()) {
-        Err(error) if error.kind() != ErrorKind::BrokenPipe => {
-            Err(format!("can't print: {error}").into())
-        }
-        _ => Ok(()),
     }
 }
 
