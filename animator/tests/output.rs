@@ -4,11 +4,9 @@
 
 mod common;
 
-use common::{animator, empty_folder, outcome_of, printed, refused, run_in, Outcome};
+use common::{animator, empty_folder, outcome_of, printed, refused, run_by_shell, run_in};
 use std::fs::{self, File};
 use std::os::{fd::OwnedFd, unix::net::UnixStream};
-use std::path::Path;
-use std::process::Command;
 
 /// The save comes first, so that there's something to list.
 const COMMANDS: [&str; 6] = [
@@ -32,13 +30,6 @@ fn an_output_that_is_open_only_for_reading_is_reported() {
         assert_eq!(found, refused(expected), "{line}");
     }
     assert_eq!(run_in(&folder, &["list"]), printed("@q 441\n"));
-}
-
-/// Runs a shell script, in which "$@" is the animator with this line's arguments.
-fn run_by_shell(folder: &Path, script: &str, line: &str) -> Outcome {
-    let mut shell = Command::new("sh");
-    shell.args(["-c", script, "sh", env!("CARGO_BIN_EXE_animator")]);
-    outcome_of(shell.args(line.split(' ')).current_dir(folder))
 }
 
 #[test]

@@ -4,6 +4,7 @@
 #![allow(dead_code)]
 
 use std::fs;
+use std::os::unix::fs::PermissionsExt;
 use std::path::{Path, PathBuf};
 use std::process::Command;
 
@@ -16,6 +17,13 @@ pub fn run(args: &[&str]) -> Outcome {
 
 pub fn run_in(folder: &Path, args: &[&str]) -> Outcome {
     outcome_of(&mut animator(folder, args))
+}
+
+/// Runs a shell script, in which "$@" is the animator with this line's arguments.
+pub fn run_by_shell(folder: &Path, script: &str, line: &str) -> Outcome {
+    let mut shell = Command::new("sh");
+    shell.args(["-c", script, "sh", env!("CARGO_BIN_EXE_animator")]);
+    outcome_of(shell.args(line.split(' ')).current_dir(folder))
 }
 
 pub fn animator(folder: &Path, args: &[&str]) -> Command {
@@ -56,4 +64,12 @@ pub fn saved_files(folder: &Path) -> Vec<String> {
         .collect();
     names.sort();
     names
+}
+
+pub fn mode_of(path: &Path) -> u32 {
+    fs::metadata(path).unwrap().permissions().mode() & 0o7777
+}
+
+pub fn set_mode(path: &Path, mode: u32) {
+    fs::set_permissions(path, fs::Permissions::from_mode(mode)).unwrap();
 }
