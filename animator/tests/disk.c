@@ -48,6 +48,10 @@ ssize_t write(int file, const void *bytes, size_t size) {
     return may_go_on_with("write", file) ? REAL(write)(file, bytes, size) : -1;
 }
 
+int fchmod(int file, mode_t mode) {
+    return may_go_on_with("fchmod", file) ? REAL(fchmod)(file, mode) : -1;
+}
+
 int fsync(int file) { return may_go_on_with("fsync", file) ? REAL(fsync)(file) : -1; }
 
 int rename(const char *from, const char *to) {

@@ -4,7 +4,10 @@
 
 mod common;
 
-use common::{animator, empty_folder, outcome_of, printed, refused, run_in, saved_files, Outcome};
+use common::{
+    animator, empty_folder, mode_of, outcome_of, printed, refused, run_in, saved_files, set_mode,
+    Outcome,
+};
 use std::collections::BTreeSet;
 use std::fs;
 use std::ops::Range;
@@ -134,7 +137,7 @@ fn assert_safe_from_a_power_cut(folder: &Path) {
         match fields[0] {
             "mkdir" if !made.insert(path.clone()) => false,
             "mkdir" => unsynced.insert(path.parent().unwrap().to_owned()),
-            "write" => unsynced.insert(path),
+            "write" | "fchmod" => unsynced.insert(path),
             "fsync" => unsynced.remove(&path),
             "rename" => {
                 assert!(!unsynced.contains(&path), "it could be empty:\n{log}");
@@ -200,5 +203,28 @@ fn whichever_call_fails_she_is_told_the_truth_and_nothing_is_left_behind() {
         let expected = format!("@mine {mine}\n@old 71\n");
         assert_eq!(listed(&folder), printed(&expected), "call {at}");
         assert_eq!(saved_files(&folder), ["@mine", "@old"], "call {at}");
+    }
+}
+
+#[test]
+fn a_private_pattern_is_never_open_to_others_wherever_its_save_stops() {
+    let private_folder = || {
+        let folder = folder_in_use("stopped-private");
+        set_mode(&folder.join("saved-patterns/@mine"), 0o400);
+        folder
+    };
+    for at in calls_of_a_save(&private_folder()) {
+        for interruption in ["kill -9 $PPID", DISK_ERROR] {
+            let folder = private_folder();
+            interrupted_save(&folder, at, interruption)
+                .output()
+                .unwrap();
+            let mode = |name: &str| mode_of(&folder.join("saved-patterns").join(name));
+            assert_eq!(mode("@mine"), 0o400, "call {at}");
+            // That goes for any draft too.
+            for name in saved_files(&folder).iter().filter(|name| *name != "@old") {
+                assert_eq!(mode(name) & 0o077, 0, "{name} at call {at}");
+            }
+        }
     }
 }
