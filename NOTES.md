@@ -15,7 +15,7 @@
    together.
 6. I always get a routine, unless the ball counts differ or a pattern is above my limit. Then I'm
    told which. The animator also refuses a limit that isn't 0 to 35, here and in an act.
-7. Saving a pattern never loses my others.
+7. Saving a pattern never loses my others, or changes a saved file's permissions.
 8. Every act can really be juggled from start to end, with no two balls landing on one beat and no
    throw above my limit. That includes its finish.
 9. Up to any finish, an act is my patterns in my order, each for at least the rounds I asked, with
@@ -89,6 +89,8 @@
 - It keeps each saved pattern in a file in saved-patterns/, in the folder where it's run. A name is
   @ and then small letters, digits or hyphens. Saving under a name that's in use replaces that
   pattern, and one that can't be juggled isn't saved.
+- Saving over a file keeps its mode, and its owner and group where the system lets me set them. An
+  access control list isn't copied. A link is replaced by a file with its target's permissions.
 - A saved file has to end with a line feed. Before that, a lone carriage return or any other Unicode
   line break also starts a new line. A line of nothing but spaces or tabs is blank.
 - `list` shows each pattern as it's written in its file, and gives each file that it can't use one

@@ -93,7 +93,7 @@ because the last pattern starts with a 0.
 Each is a file in saved-patterns/, such as saved-patterns/@shower, and you can edit it by hand. **It
 has to end with a line break, and have exactly one line that isn't blank.** Windows line ends are
 fine. Any other file is damaged: a command that reads it names it, and exits with 1. Saving over it
-mends it.
+mends it. A file that you save over keeps its permissions, and a new name gets the usual ones.
 
 `list` prints only the patterns that you can use, in order. Then it names each other file on
 standard error, and exits with 1 if there were any.
@@ -201,6 +201,7 @@ Stet's own library, and don't cover the sentences that failures print as, or any
 - Its saved patterns. On Linux, each write, sync and rename of a save is in turn made to fail,
   killed and interrupted by another save. No test really cuts the power, but they check that a save
   syncs everything that a power cut could undo.
+- That a save keeps a file's permissions, and that a private pattern's draft is private too.
 - That it refuses a damaged file. The tests cut files at every byte, and mix blank lines with lines
   of throws. They also check that `list` shows just the names that `check` takes.
 

@@ -1,8 +1,9 @@
 //! The juggler's saved patterns. Each has its own file, so saving one can't harm another.
 
 use crate::Result;
-use std::fs::{self, File};
+use std::fs::{self, File, Metadata};
 use std::io::{self, ErrorKind, Write};
+use std::os::unix::fs::{fchown, MetadataExt, OpenOptionsExt};
 use std::path::{Path, PathBuf};
 
 const FOLDER: &str = "saved-patterns";
@@ -52,8 +53,11 @@ fn sync_folder(folder: &str) -> io::Result<()> {
 /// Writes a draft and renames it, so that the file is never half written.
 fn replace_file(path: &Path, line: &str) -> io::Result<()> {
     fs::create_dir_all(FOLDER)?;
-    let (draft, mut file) = new_draft()?;
+    let old = file_at(path)?;
+    // Until it has the old file's permissions, nobody else may open the draft.
+    let (draft, mut file) = new_draft(if old.is_some() { 0o600 } else { 0o666 })?;
     let replaced = writeln!(file, "{line}")
+        .and_then(|()| old.map_or(Ok(()), |old| copy_permissions(&old, &file)))
         .and_then(|()| file.sync_all())
         .and_then(|()| fs::rename(&draft, path));
     if replaced.is_err() {
@@ -63,12 +67,35 @@ fn replace_file(path: &Path, line: &str) -> io::Result<()> {
     replaced
 }
 
-/// Creates a file that no other save is using.
-fn new_draft() -> io::Result<(PathBuf, File)> {
+/// Describes the file that a save would replace. A broken link has none.
+fn file_at(path: &Path) -> io::Result<Option<Metadata>> {
+    match fs::metadata(path) {
+        Ok(found) => Ok(found.is_file().then_some(found)),
+        Err(error) if error.kind() == ErrorKind::NotFound || path.is_symlink() => Ok(None),
+        Err(error) => Err(error),
+    }
+}
+
+fn copy_permissions(old: &Metadata, draft: &File) -> io::Result<()> {
+    // The same mode means something else for another group or owner. But she can only choose one of
+    // her own groups, and only root can choose the owner, so neither of these stops a save.
+    let _ = fchown(draft, None, Some(old.gid()));
+    let _ = fchown(draft, Some(old.uid()), None);
+    // Some disks give every file one mode, and refuse to set it.
+    if draft.metadata()?.permissions() != old.permissions() {
+        draft.set_permissions(old.permissions())?;
+    }
+    Ok(())
+}
+
+/// Creates a file that no other save is using, with `mode` less her umask.
+fn new_draft(mode: u32) -> io::Result<(PathBuf, File)> {
+    let mut options = File::options();
+    options.write(true).create_new(true).mode(mode);
     let mut number = 0_u64;
     loop {
         let draft = Path::new(FOLDER).join(format!(".draft-{number}"));
-        match File::create_new(&draft) {
+        match options.open(&draft) {
             Err(error) if error.kind() == ErrorKind::AlreadyExists => number += 1,
             created => return Ok((draft, created?)),
         }

@@ -60,7 +60,7 @@ fn a_save_over_a_link_keeps_the_permissions_of_the_file_that_it_led_to() {
         ("../private", 0o600),
         ("../gone", 0o644),
         ("@p", 0o644),
-        ("/dev/null", 0o644),
+        ("..", 0o644),
     ] {
         let folder = empty_folder("links");
         let path = folder.join("saved-patterns/@p");
