@@ -256,11 +256,11 @@ fn a_finish_is_not_a_part() {
 
 #[test]
 fn refuses_a_finish_that_is_not_a_throw_of_1_to_35() {
-    for throw in ["0", "36", "261"] {
+    for throw in ["0", "36", "261", "-1", "18446744073709551621"] {
         let reason = format!("a finish can be a throw of 1 to 35, and not {throw}\n");
         assert_eq!(act(&format!("35 3 531 --finish {throw}")), refused(&reason));
     }
-    for throw in ["high", "", "-1", "5:1", "--finish", "18446744073709551621"] {
+    for throw in ["high", "", "5:1", "--finish"] {
         let reason = format!("can't read {throw:?} as the finish: use a number such as 7\n");
         assert_eq!(act(&format!("35 3 531 --finish {throw}")), refused(&reason));
     }

@@ -20,6 +20,12 @@ fn bad_act_limit(number: &str) -> Outcome {
     ))
 }
 
+fn bad_finish(number: &str) -> Outcome {
+    refused(&format!(
+        "a finish can be a throw of 1 to 35, and not {number}\n"
+    ))
+}
+
 #[test]
 fn a_forgotten_highest_throw_does_not_take_the_first_part() {
     assert_eq!(typed("act 531 3 51"), bad_act_limit("531"));
@@ -65,5 +71,22 @@ fn every_command_takes_just_0_to_35_as_the_highest_throw() {
     // These include every pattern of up to three digits, and numbers that wrap round to a throw.
     for number in (0..1000).chain([65_541, 97_531, 123_456_789, u32::MAX]) {
         assert_limit_is_0_to_35(&number.to_string(), number <= 35);
+    }
+}
+
+#[test]
+fn a_huge_or_negative_finish_is_out_of_range() {
+    for number in ["99999999999", "-1", &format!("1{}", "0".repeat(30))] {
+        let found = typed(&format!("act 35 3 531 --finish {number}"));
+        assert_eq!(found, bad_finish(number));
+    }
+    assert_eq!(typed("act 5 3 71 --finish -1"), typed("act 5 3 71"));
+}
+
+#[test]
+fn a_huge_or_negative_highest_throw_is_out_of_range() {
+    for number in ["99999999999", "-1"] {
+        let found = typed(&format!("routine 3 51 {number}"));
+        assert_eq!(found, bad_routine_limit(number));
     }
 }
