@@ -90,3 +90,54 @@ fn a_huge_or_negative_highest_throw_is_out_of_range() {
         assert_eq!(found, bad_routine_limit(number));
     }
 }
+
+/// Numbers around the edge of every size of integer, and some that are far past them all.
+fn large_numbers() -> Vec<String> {
+    let edges = [7, 8, 15, 16, 31, 32, 63, 64, 127].map(|bits| 1_u128 << bits);
+    let near = edges
+        .iter()
+        .flat_map(|edge| [edge - 1, *edge, edge + 1, edge + 5]);
+    let long = [19, 20, 40, 100_000].map(|digits| "9".repeat(digits));
+    near.map(|number| number.to_string()).chain(long).collect()
+}
+
+#[test]
+fn every_whole_number_out_of_range_gets_the_reason_that_36_gets() {
+    let mut numbers = vec!["36".to_string(), "-1".to_string(), "-35".to_string()];
+    for number in large_numbers() {
+        numbers.extend([format!("-{number}"), number]);
+    }
+    for number in numbers {
+        assert_limit_is_0_to_35(&number, false);
+        let finished = |act| typed(&format!("{act} --finish {number}"));
+        assert_eq!(finished("act 35 3 3"), bad_finish(&number));
+        assert_eq!(finished("act 5 3 71"), typed("act 5 3 71"));
+    }
+}
+
+#[test]
+fn a_sign_or_leading_zeros_do_not_put_a_number_out_of_range() {
+    for five in ["+5", "05", &format!("{}5", "0".repeat(40))] {
+        let found = typed(&format!("act {five} 3 3 --finish {five}"));
+        assert_eq!(found, typed("act 5 3 3 --finish 5"));
+    }
+    assert_limit_is_0_to_35("-0", true);
+}
+
+#[test]
+fn anything_else_still_cannot_be_read_however_it_starts() {
+    let mut texts = Vec::from(["", "-", "+", "--1", "+-1", "-b", "٥"].map(String::from));
+    for number in large_numbers() {
+        texts.extend(["z", ".5", ":2"].map(|rest| format!("{number}{rest}")));
+    }
+    for text in texts {
+        for (line, purpose) in [
+            ("routine 3 3 TEXT", "the highest throw"),
+            ("act TEXT 3 3", "the highest throw"),
+            ("act 35 3 3 --finish TEXT", "the finish"),
+        ] {
+            let reason = format!("can't read {text:?} as {purpose}: use a number such as 7\n");
+            assert_eq!(typed(&line.replace("TEXT", &text)), refused(&reason));
+        }
+    }
+}
