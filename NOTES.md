@@ -85,7 +85,8 @@
   which is marked `!`.
 - The animator marks collisions under the whole pattern if it has up to 80 throws. In a longer one,
   each is marked under an excerpt, from its earliest throw to the beat where they land.
-- The animator takes the highest throw, and a finish, as a number or as a throw's letter.
+- The animator takes the highest throw, and a finish, as a number or as a throw's letter. The number
+  may have a sign. One that's out of range, however long, gets the same reason as 36.
 - It keeps each saved pattern in a file in saved-patterns/, in the folder where it's run. A name is
   @ and then small letters, digits or hyphens. Saving under a name that's in use replaces that
   pattern, and one that can't be juggled isn't saved.

@@ -92,10 +92,10 @@ fn act(limit: &str, args: &[&str]) -> Result<()> {
             let cues = cue_sheet(&patterns, &finished.act, Some(finished.finish))?;
             (cues, diagram::finished_act(&finished)?)
         }
-        Some(Err(unreadable)) => {
+        Some(Err(refusal)) => {
             // Any reason to refuse the act itself comes first.
             plan_act(&parts, limit)?;
-            return Err(unreadable);
+            return Err(refusal);
         }
     };
     print(format_args!("{cues}{diagram}"))
@@ -173,26 +173,39 @@ fn directions(way: &Transition, from: char, to: char) -> Result<String> {
     ))
 }
 
-/// Reads a number, or a throw's letter such as b for 11.
-fn parse_height(text: &str, purpose: &str) -> Result<i64> {
+/// Reads a whole number, or a throw's letter such as b for 11. It's `None` if it's too long for an
+/// i64, and so is out of any range.
+fn parse_height(text: &str, purpose: &str) -> Result<Option<i64>> {
     let letter = text.parse::<char>().ok().and_then(|c| c.to_digit(36));
-    let height = letter.or_else(|| text.parse().ok()).map(i64::from);
-    height.ok_or_else(|| format!("can't read {text:?} as {purpose}: use a number such as 7").into())
+    let digits = text.strip_prefix(['+', '-']).unwrap_or(text);
+    if let Some(height) = letter {
+        Ok(Some(height.into()))
+    } else if !digits.is_empty() && digits.bytes().all(|byte| byte.is_ascii_digit()) {
+        Ok(text.parse().ok())
+    } else {
+        Err(format!("can't read {text:?} as {purpose}: use a number such as 7").into())
+    }
 }
 
 /// The library takes any limit, but one above 35 is likely to be a pattern in the wrong place. That
 /// refusal ends with `hint`.
 fn parse_limit(text: &str, hint: &str) -> Result<i64> {
     match parse_height(text, "the highest throw")? {
-        limit @ 0..=35 => Ok(limit),
+        Some(limit @ 0..=35) => Ok(limit),
         _ => Err(format!("the highest throw can be 0 to 35, and not {text}{hint}").into()),
     }
 }
 
-/// Splits an act's parts from its finish, if she asked for one. That may be unreadable.
+/// Leaves the range to the library, unless the number is too long to pass to it.
+fn parse_finish(text: &str) -> Result<i64> {
+    parse_height(text, "the finish")?
+        .ok_or_else(|| format!("a finish can be a throw of 1 to 35, and not {text}").into())
+}
+
+/// Splits an act's parts from its finish, if she asked for one. That may be refused already.
 fn split_finish<'a>(args: &'a [&'a str]) -> (&'a [&'a str], Option<Result<i64>>) {
     match args {
-        [parts @ .., "--finish", throw] => (parts, Some(parse_height(throw, "the finish"))),
+        [parts @ .., "--finish", throw] => (parts, Some(parse_finish(throw))),
         [parts @ .., "--finish"] => (parts, Some(Err("--finish needs a throw after it".into()))),
         parts => (parts, None),
     }
