@@ -103,6 +103,6 @@
   .draft file, which is never listed and can be deleted when no save is running.
 - It exits with 1 when it refuses something or can't print its answer, and with 2 for a command that
   it doesn't know. If its reader stops early, as `head` does, it ends quietly with 0.
-- An output that's closed altogether, as by `>&-`, counts as thrown away, and isn't a failure. Nor
-  can `list` fail to print when it has no patterns to show.
+- An output that's closed altogether, as by `>&-`, counts as thrown away, and isn't a failure.
+- With nothing saved, `list` has nothing to print, and exits with 0 whatever its output is.
 - A pattern stays saved even if `save` can't print that it is.
