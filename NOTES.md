@@ -1,9 +1,5 @@
 # Notes
 
-## Open questions
-- If `list` finds a file that I can't use, and its reader also stops early, should it end quietly
-  with 0? For now it names the file and exits with 1, so that `list | head -1` can't hide damage.
-
 ## Rules that must always hold
 1. Every routine I'm offered can really be juggled: no two balls land on the same beat.
 2. No throw in it is above my limit.
@@ -95,7 +91,8 @@
 - A saved file has to end with a line feed. Before that, a lone carriage return or any other Unicode
   line break also starts a new line. A line of nothing but spaces or tabs is blank.
 - `list` shows each pattern as it's written in its file, and gives each file that it can't use one
-  line on standard error, with the reason.
+  line on standard error, with the reason. It does so, and exits with 1, even if its reader stopped
+  early.
 - It only reports a plain "saved" once a power cut can't undo the save, or the system has no way to
   sync the folder. If the sync fails, it says that the pattern is saved but at risk, and exits with
   1.
