@@ -2,19 +2,14 @@
 
 mod common;
 
-use common::{empty_folder, printed, refused, run, run_in, Outcome};
-
-fn act(line: &str) -> Outcome {
-    run(&[&["act"], &line.split(' ').collect::<Vec<_>>()[..]].concat())
-}
+use common::{empty_folder, printed, refused, row, run, run_args, run_in};
 
 /// An act's cue sheet, and the throws in its diagram.
 fn planned(line: &str) -> (String, String) {
-    let (code, text, error) = act(line);
+    let (code, text, error) = run(line);
     assert_eq!((code, error.as_str()), (0, ""));
     let (cues, diagram) = text.split_once("\n\n").unwrap();
-    let rows = diagram.lines().filter_map(|row| row.strip_prefix("throw"));
-    (cues.into(), rows.collect::<String>().replace(' ', ""))
+    (cues.into(), row("throw", diagram))
 }
 
 #[test]
@@ -42,10 +37,12 @@ ball 3      3-----5---------1-2---3-----
 
 #[test]
 fn uses_a_count_as_it_is() {
-    assert_eq!(planned("5 3:2 531:1 3:2").1, "3353133");
-    assert_eq!(planned("5 3:2 531 3").1, "33531531333");
-    assert_eq!(planned("5 3:02 33:2").1, "333333");
-    assert!(planned("5 3:999 3:999").0.ends_with("\n1998 beats in all"));
+    assert_eq!(planned("act 5 3:2 531:1 3:2").1, "3353133");
+    assert_eq!(planned("act 5 3:2 531 3").1, "33531531333");
+    assert_eq!(planned("act 5 3:02 33:2").1, "333333");
+    assert!(planned("act 5 3:999 3:999")
+        .0
+        .ends_with("\n1998 beats in all"));
 }
 
 #[test]
@@ -58,7 +55,10 @@ B to C: no extra throws (leave B before its beat 3, enter C at its beat 2)
 C: 531 for 8 beats, from beat 9 (R)
 16 beats in all";
     let throws = "3526126131531531";
-    assert_eq!(planned("6 3:1 612:2 531:2"), (cues.into(), throws.into()));
+    assert_eq!(
+        planned("act 6 3:1 612:2 531:2"),
+        (cues.into(), throws.into())
+    );
 
     let cues = "\
 A: 3 for 2 beats, from beat 1 (R)
@@ -71,17 +71,17 @@ D: 441 for 5 beats, from beat 18 (L)
 22 beats in all";
     let throws = "3363171317136060141441";
     assert_eq!(
-        planned("7 3:2 7131:2 60:2 441:1"),
+        planned("act 7 3:2 7131:2 60:2 441:1"),
         (cues.into(), throws.into())
     );
 }
 
 #[test]
 fn an_act_need_not_be_a_pattern() {
-    let (cues, throws) = planned("7 4:1 71:1");
+    let (cues, throws) = planned("act 7 4:1 71:1");
     assert!(cues.contains("A to B: throw 56 (") && cues.ends_with("\n5 beats in all"));
     assert_eq!(throws, "45671");
-    assert_eq!(run(&["check", &throws]).0, 1);
+    assert_eq!(run_args(&["check", &throws]).0, 1);
 }
 
 #[test]
@@ -93,12 +93,12 @@ throw   3 3
 ball 1  3---
 ball 2    3-
 ";
-    assert!(act("3 3:1 3:1").1.ends_with(diagram));
+    assert!(run("act 3 3:1 3:1").1.ends_with(diagram));
 }
 
 #[test]
 fn takes_2_to_26_parts() {
-    let cascades = |count| format!("5{}", " 3:1".repeat(count));
+    let cascades = |count| format!("act 5{}", " 3:1".repeat(count));
     let ending = "\nZ: 3 for 1 beat, from beat 26 (L)\n26 beats in all";
     assert!(planned(&cascades(26)).0.ends_with(ending));
 
@@ -107,33 +107,33 @@ fn takes_2_to_26_parts() {
             "an act needs at least 2 parts, and this has {count}\n"
         ))
     };
-    assert_eq!(act("5"), too_few(0));
-    assert_eq!(act("5 3"), too_few(1));
+    assert_eq!(run("act 5"), too_few(0));
+    assert_eq!(run("act 5 3"), too_few(1));
     let too_many = refused("an act can have at most 26 parts, and this has 27\n");
-    assert_eq!(act(&cascades(27)), too_many);
+    assert_eq!(run(&cascades(27)), too_many);
     // A 27th part has no letter to be named by.
-    assert_eq!(act(&(cascades(26) + " 532")), too_many);
+    assert_eq!(run(&(cascades(26) + " 532")), too_many);
 }
 
 #[test]
 fn names_the_part_with_other_balls_or_too_high_a_throw() {
     let balls = "part C uses 4 balls and part A uses 3, \
                  and no throw can add a ball or take one away\n";
-    assert_eq!(act("5 3 900 71"), refused(balls));
+    assert_eq!(run("act 5 3 900 71"), refused(balls));
     let high = "part B has a throw of 9, which is above your limit of 5\n";
-    assert_eq!(act("5 3 900 612"), refused(high));
+    assert_eq!(run("act 5 3 900 612"), refused(high));
     let limit = "can't read \"3:2\" as the highest throw: use a number such as 7\n";
-    assert_eq!(act("3:2 531 3"), refused(limit));
+    assert_eq!(run("act 3:2 531 3"), refused(limit));
 }
 
 #[test]
 fn names_the_part_with_a_bad_pattern() {
     let long = "3".repeat(100) + "532";
     for pattern in ["532", &long, "5,1", "", "@missing", "@Bad"] {
-        let reason = run(&["check", pattern]).2;
+        let reason = run_args(&["check", pattern]).2;
         let expected = refused(&format!("in part B:\n{reason}"));
-        assert_eq!(act(&format!("5 3 {pattern}:2")), expected);
-        assert_eq!(act(&format!("5 4 {pattern} 3:0")), expected);
+        assert_eq!(run(&format!("act 5 3 {pattern}:2")), expected);
+        assert_eq!(run(&format!("act 5 4 {pattern} 3:0")), expected);
     }
 }
 
@@ -141,7 +141,7 @@ fn names_the_part_with_a_bad_pattern() {
 fn names_the_part_with_a_bad_count() {
     for count in ["0", "1000"] {
         let expected = format!("in part B:\na part can have 1 to 999 rounds, and not {count}\n");
-        assert_eq!(act(&format!("5 3 3:{count} 532")), refused(&expected));
+        assert_eq!(run(&format!("act 5 3 3:{count} 532")), refused(&expected));
     }
     for count in [
         "",
@@ -155,20 +155,20 @@ fn names_the_part_with_a_bad_count() {
     ] {
         let reason = format!("can't read {count:?} as its rounds: use a number from 1 to 999");
         let expected = format!("in part B:\n{reason}\n");
-        assert_eq!(act(&format!("5 3 3:{count}")), refused(&expected));
+        assert_eq!(run(&format!("act 5 3 3:{count}")), refused(&expected));
     }
 }
 
 #[test]
 fn prints_the_longest_act_of_100_throw_patterns() {
     let parts = format!(" {}:999 {}:999", "51".repeat(50), "3".repeat(100));
-    let (cues, throws) = planned(&format!("5{}", parts.repeat(13)));
+    let (cues, throws) = planned(&format!("act 5{}", parts.repeat(13)));
     // Each of the 25 transitions is one throw, and no part has to wait for its exit.
     assert!(cues.ends_with("\n2597425 beats in all"));
     let (shower, cascade) = ("51".repeat(49_950), "3".repeat(99_900));
     assert!(throws == vec![format!("{shower}2{cascade}"); 13].join("4"));
 
-    let (cues, finished) = planned(&format!("z{} --finish z", parts.repeat(13)));
+    let (cues, finished) = planned(&format!("act z{} --finish z", parts.repeat(13)));
     let cue = "Finish: throw z on beat 2597426 (L), caught on beat 2597461 (R)";
     assert!(cues.ends_with(&format!("\n{cue}\n2597426 beats in all")));
     assert!(finished == throws + "z");
@@ -192,28 +192,28 @@ ball 1  3-----3-----1-5---------3-----3---
 ball 2    3-----4-------1-5---------3-----
 ball 3      3-----5---------1-2---3-----7-
 ";
-    assert_eq!(act("7 3:4 51:3 3:4 --finish 7"), printed(expected));
+    assert_eq!(run("act 7 3:4 51:3 3:4 --finish 7"), printed(expected));
 }
 
 #[test]
 fn an_even_finish_is_caught_by_the_hand_that_threw_it() {
-    let line = "8 4:1 71:1 --finish 8";
+    let line = "act 8 4:1 71:1 --finish 8";
     let (cues, throws) = planned(line);
     assert_eq!(throws, "456718");
     assert!(
         cues.ends_with("\nFinish: throw 8 on beat 6 (L), caught on beat 14 (L)\n6 beats in all")
     );
-    assert!(act(line).1.contains("\nball 1  4-------1-8-\n"));
+    assert!(run(line).1.contains("\nball 1  4-------1-8-\n"));
 }
 
 #[test]
 fn a_finish_is_a_number_or_a_letter() {
-    let line = "b 3:2 531:1 --finish 11";
+    let line = "act b 3:2 531:1 --finish 11";
     let (cues, throws) = planned(line);
     assert_eq!(throws, "33531b");
     assert!(cues.contains("\nFinish: throw b on beat 6 (L), caught on beat 17 (R)\n"));
-    assert_eq!(act("b 3:2 531:1 --finish b"), act(line));
-    assert_eq!(act("b 3:2 531:1 --finish B"), act(line));
+    assert_eq!(run("act b 3:2 531:1 --finish b"), run(line));
+    assert_eq!(run("act b 3:2 531:1 --finish B"), run(line));
 }
 
 #[test]
@@ -226,7 +226,7 @@ ball 1  3-----
 ball 2    3---
 ball 3      4-
 ";
-    assert!(act("4 3:1 3:1 --finish 4").1.ends_with(diagram));
+    assert!(run("act 4 3:1 3:1 --finish 4").1.ends_with(diagram));
 }
 
 #[test]
@@ -239,57 +239,63 @@ ball 1  5-
 ball 2  --
 ball 3  --
 ";
-    let text = act("5 3:18 3:18 --finish 5").1;
+    let text = run("act 5 3:18 3:18 --finish 5").1;
     assert!(text.contains("\n37 beats in all\n") && text.ends_with(block));
 }
 
 #[test]
 fn a_finish_is_not_a_part() {
-    let cascades = |count| format!("5{} --finish 5", " 3:1".repeat(count));
+    let cascades = |count| format!("act 5{} --finish 5", " 3:1".repeat(count));
     let cue = "\nFinish: throw 5 on beat 27 (R), caught on beat 32 (L)\n";
     assert!(planned(&cascades(26)).0.contains(cue));
     let too_many = refused("an act can have at most 26 parts, and this has 27\n");
-    assert_eq!(act(&cascades(27)), too_many);
+    assert_eq!(run(&cascades(27)), too_many);
     let too_few = refused("an act needs at least 2 parts, and this has 1\n");
-    assert_eq!(act("5 3 --finish 5"), too_few);
+    assert_eq!(run("act 5 3 --finish 5"), too_few);
 }
 
 #[test]
 fn refuses_a_finish_that_is_not_a_throw_of_1_to_35() {
     for throw in ["0", "36", "261", "-1", "18446744073709551621"] {
         let reason = format!("a finish can be a throw of 1 to 35, and not {throw}\n");
-        assert_eq!(act(&format!("35 3 531 --finish {throw}")), refused(&reason));
+        assert_eq!(
+            run(&format!("act 35 3 531 --finish {throw}")),
+            refused(&reason)
+        );
     }
     for throw in ["high", "", "5:1", "--finish"] {
         let reason = format!("can't read {throw:?} as the finish: use a number such as 7\n");
-        assert_eq!(act(&format!("35 3 531 --finish {throw}")), refused(&reason));
+        assert_eq!(
+            run(&format!("act 35 3 531 --finish {throw}")),
+            refused(&reason)
+        );
     }
     let missing = refused("--finish needs a throw after it\n");
-    assert_eq!(act("35 3 531 --finish"), missing);
+    assert_eq!(run("act 35 3 531 --finish"), missing);
 }
 
 #[test]
 fn refuses_a_finish_that_she_could_not_juggle() {
     let high = "the finish is a throw of 7, which is above your limit of 5\n";
-    assert_eq!(act("5 3 3 --finish 7"), refused(high));
+    assert_eq!(run("act 5 3 3 --finish 7"), refused(high));
     let empty = "the finish needs a ball, but your hand is empty on beat 5\n";
-    assert_eq!(act("6 06:1 06:1 --finish 6"), refused(empty));
+    assert_eq!(run("act 6 06:1 06:1 --finish 6"), refused(empty));
     let collision = "the finish on beat 6 would land on beat 11, when another ball is due\n";
-    assert_eq!(act("8 4:1 71:1 --finish 5"), refused(collision));
+    assert_eq!(run("act 8 4:1 71:1 --finish 5"), refused(collision));
 }
 
 #[test]
 fn a_finish_keeps_clear_of_a_ball_that_has_not_been_thrown_yet() {
     let collision = "the finish on beat 3 would land on beat 4, when another ball is due\n";
-    assert_eq!(act("5 5:1 5:1 --finish 1"), refused(collision));
+    assert_eq!(run("act 5 5:1 5:1 --finish 1"), refused(collision));
 }
 
 #[test]
 fn a_finish_follows_the_last_pattern_as_it_is_written() {
-    let (code, _, error) = act("9 3 045 --finish 5");
+    let (code, _, error) = run("act 9 3 045 --finish 5");
     assert_eq!(code, 1);
     assert!(error.starts_with("the finish needs a ball, but your hand is empty"));
-    assert!(planned("9 3 450 --finish 5").1.ends_with("4505"));
+    assert!(planned("act 9 3 450 --finish 5").1.ends_with("4505"));
 }
 
 #[test]
@@ -299,23 +305,29 @@ fn refuses_a_finish_among_the_parts() {
             "in part {letter}:\n--finish and its throw have to be the last two arguments\n"
         ))
     };
-    assert_eq!(act("5 --finish 5 3 531"), misplaced('A'));
-    assert_eq!(act("5 3 --finish 5 531"), misplaced('B'));
-    assert_eq!(act("5 3 531 --finish 5 --finish 5"), misplaced('C'));
+    assert_eq!(run("act 5 --finish 5 3 531"), misplaced('A'));
+    assert_eq!(run("act 5 3 --finish 5 531"), misplaced('B'));
+    assert_eq!(run("act 5 3 531 --finish 5 --finish 5"), misplaced('C'));
 }
 
 #[test]
 fn a_refused_act_comes_before_a_bad_finish() {
     let balls = "part B uses 4 balls and part A uses 3, \
                  and no throw can add a ball or take one away\n";
-    assert_eq!(act("5 3 71 --finish 0"), refused(balls));
+    assert_eq!(run("act 5 3 71 --finish 0"), refused(balls));
     for line in [
-        "high 3 3", "5", "5 3", "5 3 532", "5 3 3:0", "5 3 71", "5 3 900",
+        "act high 3 3",
+        "act 5",
+        "act 5 3",
+        "act 5 3 532",
+        "act 5 3 3:0",
+        "act 5 3 71",
+        "act 5 3 900",
     ] {
-        let refusal = act(line);
+        let refusal = run(line);
         assert_eq!(refusal.0, 1);
         for finish in ["", " high", " 0", " 9", " 1", " 5"] {
-            assert_eq!(act(&format!("{line} --finish{finish}")), refusal);
+            assert_eq!(run(&format!("{line} --finish{finish}")), refusal);
         }
     }
 }

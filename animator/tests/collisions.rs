@@ -2,7 +2,7 @@
 
 mod common;
 
-use common::run;
+use common::{refused, run, run_args};
 
 /// The groups of throws that share a beat. A 0 holds its own beat, which has to stay empty.
 fn groups(pattern: &str) -> Vec<Vec<usize>> {
@@ -50,7 +50,7 @@ fn line_for(pattern: &str, group: &[usize]) -> String {
 }
 
 fn assert_marks(pattern: &str) {
-    let (code, _, error) = run(&["check", pattern]);
+    let (code, _, error) = run_args(&["check", pattern]);
     let groups = groups(pattern);
     if groups.is_empty() {
         assert_eq!((code, error.as_str()), (0, ""), "{pattern}");
@@ -67,10 +67,10 @@ fn points_to_a_0_that_a_ball_would_land_on() {
 510 can't be juggled
 ^^^ the 5 on beat 1 and the 1 on beat 2 would land on the 0 on beat 3, which needs an empty hand
 ";
-    let refusal = (1, String::new(), expected.to_string());
-    assert_eq!(run(&["check", "510"]), refusal);
-    assert_eq!(run(&["routine", "510", "2", "5"]), refusal);
-    assert_eq!(run(&["routine", "2", " 5 1 0", "5"]), refusal);
+    let refusal = refused(expected);
+    assert_eq!(run("check 510"), refusal);
+    assert_eq!(run("routine 510 2 5"), refusal);
+    assert_eq!(run_args(&["routine", "2", " 5 1 0", "5"]), refusal);
 }
 
 #[test]
@@ -102,12 +102,12 @@ fn an_excerpt_goes_round_the_end_of_a_long_pattern() {
    ^ ^    the 3 on beat 2 and the 5 on beat 100 would land together
 "
     );
-    assert_eq!(run(&["check", &pattern]), (1, String::new(), expected));
+    assert_eq!(run_args(&["check", &pattern]), refused(&expected));
 }
 
 #[test]
 fn a_long_pattern_gets_a_refusal_in_proportion() {
-    let (code, _, error) = run(&["check", &"43".repeat(5000)]);
+    let (code, _, error) = run_args(&["check", &"43".repeat(5000)]);
     assert_eq!(code, 1);
     assert_eq!(error.matches("would land together").count(), 5000);
     assert!(error.len() < 1_000_000, "{} bytes", error.len());
@@ -126,7 +126,7 @@ fn jumbled(size: usize) -> String {
 #[test]
 fn marks_fit_the_screen_and_sit_under_their_throws_at_any_length() {
     for pattern in (5..=200).chain([3000]).map(jumbled) {
-        let (_, _, error) = run(&["check", &pattern]);
+        let (_, _, error) = run_args(&["check", &pattern]);
         let mut groups = groups(&pattern).into_iter();
         let mut above = "";
         for line in error.lines() {

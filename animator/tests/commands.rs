@@ -2,20 +2,20 @@
 
 mod common;
 
-use common::{animator, empty_folder, outcome_of, printed, refused, run, run_in, saved_files};
+use common::{
+    animator, arguments, empty_folder, outcome_of, printed, refused, row, run, run_args, run_in,
+    saved_files,
+};
 use std::fs;
 use std::process::{Command, Stdio};
 
 #[test]
 fn checks_a_pattern() {
     assert_eq!(
-        run(&["check", "B 1"]),
+        run_args(&["check", "B 1"]),
         printed("b1: 6 balls, highest throw 11\n")
     );
-    assert_eq!(
-        run(&["check", "1"]),
-        printed("1: 1 ball, highest throw 1\n")
-    );
+    assert_eq!(run("check 1"), printed("1: 1 ball, highest throw 1\n"));
 }
 
 #[test]
@@ -25,24 +25,24 @@ fn points_to_the_throws_that_collide() {
 ^^   the 4 on beat 1 and the 3 on beat 2 would land together
   ^^ the 4 on beat 3 and the 3 on beat 4 would land together
 ";
-    assert_eq!(run(&["check", "4 3 4 3"]), refused(expected));
+    assert_eq!(run_args(&["check", "4 3 4 3"]), refused(expected));
 }
 
 #[test]
 fn explains_bad_notation() {
     let expected =
         "can't read \"5,1\": character 2 isn't a throw: use 0 to 9, or a to z for 10 to 35\n";
-    assert_eq!(run(&["check", "5,1"]), refused(expected));
+    assert_eq!(run("check 5,1"), refused(expected));
 }
 
 #[test]
 fn shows_its_usage() {
-    let (code, _, error) = run(&["juggle"]);
+    let (code, _, error) = run("juggle");
     assert_eq!(code, 2);
     assert!(error.starts_with("usage: animator"));
     assert!(error.contains("animator act HIGHEST_THROW PART PART...\n"));
     assert!(error.contains("animator act HIGHEST_THROW PART PART... --finish THROW\n"));
-    assert_eq!(run(&["act"]), run(&["juggle"]));
+    assert_eq!(run("act"), run("juggle"));
 }
 
 #[test]
@@ -59,7 +59,7 @@ ball 1  3-----4-------1-5---------3-
 ball 2    3-----5---------1-2---3---
 ball 3      3-----1-5---------3-----
 ";
-    assert_eq!(run(&["routine", "3", "51", "5"]), printed(expected));
+    assert_eq!(run("routine 3 51 5"), printed(expected));
 }
 
 #[test]
@@ -75,15 +75,14 @@ throw   2 2 3 3 0 2 2
 ball 1  2---3-----2---
 ball 2    2---3-----2-
 ";
-    assert_eq!(run(&["routine", "2", "303", "3"]), printed(expected));
+    assert_eq!(run("routine 2 303 3"), printed(expected));
 }
 
 #[test]
 fn wraps_a_long_diagram() {
-    let (code, text, _) = run(&["routine", "i", "z1", "z"]);
+    let (code, text, _) = run("routine i z1 z");
     assert_eq!(code, 0);
-    let rows = text.lines().filter_map(|line| line.strip_prefix("throw"));
-    let throws = rows.collect::<String>().replace(' ', "");
+    let throws = row("throw", &text);
     let (fountain, shower) = ("i".repeat(18), "z1".repeat(18));
     let expected = format!("{fountain}jklmnopqrstuvwxy{shower}23456789abcdefgh{fountain}");
     assert_eq!(throws, expected);
@@ -94,12 +93,12 @@ fn wraps_a_long_diagram() {
 fn says_why_there_is_no_routine() {
     let balls = "the first pattern uses 3 balls and the second uses 4, \
                  and no throw can add a ball or take one away\n";
-    assert_eq!(run(&["routine", "3", "4", "9"]), refused(balls));
+    assert_eq!(run("routine 3 4 9"), refused(balls));
     let high = "the second pattern has a throw of 11, which is above your limit of 10\n";
-    assert_eq!(run(&["routine", "6", "b1", "10"]), refused(high));
-    assert_eq!(run(&["routine", "6", "b1", "a"]), refused(high));
+    assert_eq!(run("routine 6 b1 10"), refused(high));
+    assert_eq!(run("routine 6 b1 a"), refused(high));
     let limit = "the highest throw can be 0 to 35, and not -1\n";
-    assert_eq!(run(&["routine", "3", "3", "-1"]), refused(limit));
+    assert_eq!(run("routine 3 3 -1"), refused(limit));
 }
 
 #[test]
@@ -116,7 +115,7 @@ fn keeps_saved_patterns() {
     assert_eq!(here(&["list"]), printed("@cascade 3\n@shower 51\n"));
     assert_eq!(
         here(&["routine", "@cascade", "@shower", "5"]),
-        run(&["routine", "3", "51", "5"])
+        run("routine 3 51 5")
     );
     assert_eq!(
         here(&["check", "@box"]),
@@ -189,10 +188,7 @@ fn a_saved_pattern_is_checked_again_when_it_is_used() {
     let here = |args: &[&str]| run_in(&folder, args);
     assert_eq!(here(&["save", "@mine", "531"]).0, 0);
     fs::write(folder.join("saved-patterns/@mine"), "532\n").unwrap();
-    assert_eq!(
-        here(&["routine", "3", "@mine", "5"]),
-        run(&["check", "532"])
-    );
+    assert_eq!(here(&["routine", "3", "@mine", "5"]), run("check 532"));
 }
 
 #[test]
@@ -215,11 +211,10 @@ fn saves_at_the_same_time_lose_nothing() {
 #[test]
 fn joins_patterns_of_thousands_of_throws() {
     let (first, second) = ("z000000".repeat(700), "5".repeat(5000));
-    let (code, text, _) = run(&["routine", &first, &second, "z"]);
+    let (code, text, _) = run_args(&["routine", &first, &second, "z"]);
     assert_eq!(code, 0);
-    let rows = text.lines().filter_map(|line| line.strip_prefix("throw"));
-    let throws = rows.collect::<String>();
-    assert!(run(&["check", &throws])
+    let throws = row("throw", &text);
+    assert!(run_args(&["check", &throws])
         .1
         .ends_with(": 5 balls, highest throw 35\n"));
 }
@@ -244,7 +239,7 @@ fn stops_quietly_when_its_reader_has_seen_enough() {
 fn every_command_keeps_to_its_exit_codes_when_it_cannot_print() {
     let folder = empty_folder("no-room");
     let full = || fs::File::create("/dev/full").unwrap();
-    let command = |line: &str| animator(&folder, &line.split(' ').collect::<Vec<_>>());
+    let command = |line: &str| animator(&folder, &arguments(line));
     let no_room = refused("can't print: No space left on device (os error 28)\n");
     for line in [
         "check 3",

@@ -2,7 +2,7 @@
 
 mod common;
 
-use common::{empty_folder, printed, refused, run_in, saved_files};
+use common::{arguments, empty_folder, printed, refused, run_in, saved_files};
 use std::fs;
 use std::path::Path;
 
@@ -21,7 +21,7 @@ fn damaged(name: &str) -> String {
 #[test]
 fn every_command_refuses_a_damaged_file_until_it_is_saved_again() {
     let folder = empty_folder("damaged");
-    let here = |line: &str| run_in(&folder, &line.split(' ').collect::<Vec<_>>());
+    let here = |line: &str| run_in(&folder, &arguments(line));
     let whole = printed("531: 3 balls, highest throw 5\n");
     for contents in ["5", "", "53", "531", "531\n441\n"] {
         put(&folder, "@a", contents);

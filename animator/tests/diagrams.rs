@@ -3,7 +3,7 @@
 
 mod common;
 
-use common::run;
+use common::run_args;
 use stet_siteswap::{plan_act, plan_routine, Part, Pattern, Routine, Transition};
 
 const DIGITS: &str = "0123456789abcdefghijklmnopqrstuvwxyz";
@@ -121,7 +121,7 @@ fn assert_shows_routine(first: &str, second: &str) -> usize {
     let routine = plan_routine(&patterns[0], &patterns[1], 35).unwrap();
     let (marks, throws) = beats_of(&routine);
 
-    let (code, text, error) = run(&["routine", first, second, "z"]);
+    let (code, text, error) = run_args(&["routine", first, second, "z"]);
     assert_eq!((code, error.as_str()), (0, ""));
     let (heading, diagram) = text.split_once("\n\n").unwrap();
     let way_in = directions(&routine.way_in, "A", "B");
@@ -173,7 +173,7 @@ fn assert_shows_act(typed: &[(&str, Option<i64>)], finish: Option<u8>) {
         cues += &format!("Finish: throw {throw} on {thrown}, caught on {caught}\n");
     }
 
-    let (code, text, error) = run(&args.iter().map(String::as_str).collect::<Vec<_>>());
+    let (code, text, error) = run_args(&args.iter().map(String::as_str).collect::<Vec<_>>());
     assert_eq!((code, error.as_str()), (0, ""));
     let (heading, diagram) = text.split_once("\n\n").unwrap();
     assert_eq!(heading, format!("{cues}{} beats in all", throws.len()));

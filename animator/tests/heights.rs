@@ -4,10 +4,6 @@ mod common;
 
 use common::{refused, run, Outcome};
 
-fn typed(line: &str) -> Outcome {
-    run(&line.split(' ').collect::<Vec<_>>())
-}
-
 fn bad_routine_limit(number: &str) -> Outcome {
     refused(&format!(
         "the highest throw can be 0 to 35, and not {number}\n"
@@ -28,27 +24,25 @@ fn bad_finish(number: &str) -> Outcome {
 
 #[test]
 fn a_forgotten_highest_throw_does_not_take_the_first_part() {
-    assert_eq!(typed("act 531 3 51"), bad_act_limit("531"));
-    assert_eq!(typed("act 51 3 531 441"), bad_act_limit("51"));
-    assert_eq!(typed("act 36 3 51"), bad_act_limit("36"));
+    assert_eq!(run("act 531 3 51"), bad_act_limit("531"));
+    assert_eq!(run("act 51 3 531 441"), bad_act_limit("51"));
+    assert_eq!(run("act 36 3 51"), bad_act_limit("36"));
 }
 
 #[test]
 fn a_highest_throw_above_35_is_refused_where_an_unreadable_one_is() {
-    assert_eq!(typed("act 531 3"), bad_act_limit("531"));
-    assert_eq!(typed("routine 3 71 36"), bad_routine_limit("36"));
-    assert_eq!(typed("routine 3 532 36"), typed("check 532"));
+    assert_eq!(run("act 531 3"), bad_act_limit("531"));
+    assert_eq!(run("routine 3 71 36"), bad_routine_limit("36"));
+    assert_eq!(run("routine 3 532 36"), run("check 532"));
 }
 
 #[test]
 fn the_highest_throw_can_be_0_or_35() {
-    let plain = typed("act 5 3 51");
+    let plain = run("act 5 3 51");
     assert!(plain.1.contains("\n10 beats in all\n"));
-    assert_eq!(typed("act 35 3 51"), plain);
-    assert_eq!(typed("act z 3 51"), plain);
-    assert!(typed("routine 0 0 0")
-        .1
-        .starts_with("A is 0, and B is 0.\n"));
+    assert_eq!(run("act 35 3 51"), plain);
+    assert_eq!(run("act z 3 51"), plain);
+    assert!(run("routine 0 0 0").1.starts_with("A is 0, and B is 0.\n"));
 }
 
 /// A 0 can be juggled under any limit, so only the number itself can be refused.
@@ -58,11 +52,11 @@ fn assert_limit_is_0_to_35(text: &str, is_in_range: bool) {
         ("act LIMIT 0 0", bad_act_limit(text)),
     ] {
         let expected = if is_in_range {
-            typed(&line.replace("LIMIT", "0"))
+            run(&line.replace("LIMIT", "0"))
         } else {
             refusal
         };
-        assert_eq!(typed(&line.replace("LIMIT", text)), expected);
+        assert_eq!(run(&line.replace("LIMIT", text)), expected);
     }
 }
 
@@ -77,16 +71,16 @@ fn every_command_takes_just_0_to_35_as_the_highest_throw() {
 #[test]
 fn a_huge_or_negative_finish_is_out_of_range() {
     for number in ["99999999999", "-1", &format!("1{}", "0".repeat(30))] {
-        let found = typed(&format!("act 35 3 531 --finish {number}"));
+        let found = run(&format!("act 35 3 531 --finish {number}"));
         assert_eq!(found, bad_finish(number));
     }
-    assert_eq!(typed("act 5 3 71 --finish -1"), typed("act 5 3 71"));
+    assert_eq!(run("act 5 3 71 --finish -1"), run("act 5 3 71"));
 }
 
 #[test]
 fn a_huge_or_negative_highest_throw_is_out_of_range() {
     for number in ["99999999999", "-1"] {
-        let found = typed(&format!("routine 3 51 {number}"));
+        let found = run(&format!("routine 3 51 {number}"));
         assert_eq!(found, bad_routine_limit(number));
     }
 }
@@ -109,17 +103,17 @@ fn every_whole_number_out_of_range_gets_the_reason_that_36_gets() {
     }
     for number in numbers {
         assert_limit_is_0_to_35(&number, false);
-        let finished = |act| typed(&format!("{act} --finish {number}"));
+        let finished = |act| run(&format!("{act} --finish {number}"));
         assert_eq!(finished("act 35 3 3"), bad_finish(&number));
-        assert_eq!(finished("act 5 3 71"), typed("act 5 3 71"));
+        assert_eq!(finished("act 5 3 71"), run("act 5 3 71"));
     }
 }
 
 #[test]
 fn a_sign_or_leading_zeros_do_not_put_a_number_out_of_range() {
     for five in ["+5", "05", &format!("{}5", "0".repeat(40))] {
-        let found = typed(&format!("act {five} 3 3 --finish {five}"));
-        assert_eq!(found, typed("act 5 3 3 --finish 5"));
+        let found = run(&format!("act {five} 3 3 --finish {five}"));
+        assert_eq!(found, run("act 5 3 3 --finish 5"));
     }
     assert_limit_is_0_to_35("-0", true);
 }
@@ -137,7 +131,7 @@ fn anything_else_still_cannot_be_read_however_it_starts() {
             ("act 35 3 3 --finish TEXT", "the finish"),
         ] {
             let reason = format!("can't read {text:?} as {purpose}: use a number such as 7\n");
-            assert_eq!(typed(&line.replace("TEXT", &text)), refused(&reason));
+            assert_eq!(run(&line.replace("TEXT", &text)), refused(&reason));
         }
     }
 }

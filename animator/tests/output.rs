@@ -4,7 +4,9 @@
 
 mod common;
 
-use common::{animator, empty_folder, outcome_of, printed, refused, run_by_shell, run_in};
+use common::{
+    animator, arguments, empty_folder, outcome_of, printed, refused, run_by_shell, run_in,
+};
 use std::fs::{self, File};
 use std::os::{fd::OwnedFd, unix::net::UnixStream};
 
@@ -24,7 +26,7 @@ fn an_output_that_is_open_only_for_reading_is_reported() {
     let cues = folder.join("cues.txt");
     fs::write(&cues, "an old cue sheet\n").unwrap();
     for line in COMMANDS {
-        let mut command = animator(&folder, &line.split(' ').collect::<Vec<_>>());
+        let mut command = animator(&folder, &arguments(line));
         let found = outcome_of(command.stdout(File::open(&cues).unwrap()));
         let expected = "can't print: Bad file descriptor (os error 9)\n";
         assert_eq!(found, refused(expected), "{line}");
@@ -63,7 +65,7 @@ fn every_command_ends_quietly_if_its_reader_has_gone_or_its_output_is_closed() {
     let folder = empty_folder("unread");
     for line in COMMANDS {
         let unread = OwnedFd::from(UnixStream::pair().unwrap().0);
-        let mut command = animator(&folder, &line.split(' ').collect::<Vec<_>>());
+        let mut command = animator(&folder, &arguments(line));
         assert_eq!(outcome_of(command.stdout(unread)), printed(""), "{line}");
         assert_eq!(run_by_shell(&folder, r#""$@" >&-"#, line), printed(""));
     }

@@ -11,7 +11,18 @@ use std::process::Command;
 /// The exit code, the standard output and the standard error.
 pub type Outcome = (i32, String, String);
 
-pub fn run(args: &[&str]) -> Outcome {
+/// Each space ends an argument, so a line that ends with a space has an empty one.
+pub fn arguments(line: &str) -> Vec<&str> {
+    line.split(' ').collect()
+}
+
+/// Runs a line such as "check 531".
+pub fn run(line: &str) -> Outcome {
+    run_args(&arguments(line))
+}
+
+/// Runs arguments that may have spaces in them.
+pub fn run_args(args: &[&str]) -> Outcome {
     run_in(Path::new(env!("CARGO_TARGET_TMPDIR")), args)
 }
 
@@ -23,7 +34,7 @@ pub fn run_in(folder: &Path, args: &[&str]) -> Outcome {
 pub fn run_by_shell(folder: &Path, script: &str, line: &str) -> Outcome {
     let mut shell = Command::new("sh");
     shell.args(["-c", script, "sh", env!("CARGO_BIN_EXE_animator")]);
-    outcome_of(shell.args(line.split(' ')).current_dir(folder))
+    outcome_of(shell.args(arguments(line)).current_dir(folder))
 }
 
 pub fn animator(folder: &Path, args: &[&str]) -> Command {
@@ -54,6 +65,12 @@ pub fn printed(text: &str) -> Outcome {
 
 pub fn refused(text: &str) -> Outcome {
     (1, String::new(), text.into())
+}
+
+/// A diagram's row with this label, with its wrapped blocks joined and no spaces.
+pub fn row(label: &str, diagram: &str) -> String {
+    let blocks = diagram.lines().filter_map(|line| line.strip_prefix(label));
+    blocks.collect::<String>().replace(' ', "")
 }
 
 /// Everything in a folder's saved-patterns/, including what `list` leaves out.
