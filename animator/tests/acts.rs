@@ -2,7 +2,7 @@
 
 mod common;
 
-use common::{empty_folder, printed, refused, row, run, run_args, run_in};
+use common::{printed, refused, row, run, run_args, Folder};
 
 /// An act's cue sheet, and the throws in its diagram.
 fn planned(line: &str) -> (String, String) {
@@ -29,10 +29,9 @@ ball 1  3-----3-----1-5---------3-----3-
 ball 2    3-----4-------1-5---------3---
 ball 3      3-----5---------1-2---3-----
 ";
-    let folder = empty_folder("act");
-    assert_eq!(run_in(&folder, &["save", "@shower", "51"]).0, 0);
-    let args = ["act", "5", "3:4", "@shower:3", "3:4"];
-    assert_eq!(run_in(&folder, &args), printed(expected));
+    let folder = Folder::empty("act");
+    folder.save("@shower", "51");
+    assert_eq!(folder.run("act 5 3:4 @shower:3 3:4"), printed(expected));
 }
 
 #[test]

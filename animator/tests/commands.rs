@@ -2,12 +2,9 @@
 
 mod common;
 
-use common::{
-    animator, arguments, empty_folder, outcome_of, printed, refused, row, run, run_args, run_in,
-    saved_files,
-};
+use common::{outcome_of, printed, refused, row, run, run_args, Folder};
 use std::fs;
-use std::process::{Command, Stdio};
+use std::process::Stdio;
 
 #[test]
 fn checks_a_pattern() {
@@ -103,108 +100,94 @@ fn says_why_there_is_no_routine() {
 
 #[test]
 fn keeps_saved_patterns() {
-    let folder = empty_folder("keeps");
-    let here = |args: &[&str]| run_in(&folder, args);
-    assert_eq!(here(&["list"]), printed(""));
+    let folder = Folder::empty("keeps");
+    assert_eq!(folder.run("list"), printed(""));
     assert_eq!(
-        here(&["save", "@shower", "7 1"]),
+        folder.run_args(&["save", "@shower", "7 1"]),
         printed("saved 71 as @shower\n")
     );
-    assert_eq!(here(&["save", "@cascade", "3"]).0, 0);
-    assert_eq!(here(&["save", "@shower", "51"]).0, 0);
-    assert_eq!(here(&["list"]), printed("@cascade 3\n@shower 51\n"));
+    folder.save("@cascade", "3");
+    folder.save("@shower", "51");
+    assert_eq!(folder.run("list"), printed("@cascade 3\n@shower 51\n"));
     assert_eq!(
-        here(&["routine", "@cascade", "@shower", "5"]),
+        folder.run("routine @cascade @shower 5"),
         run("routine 3 51 5")
     );
     assert_eq!(
-        here(&["check", "@box"]),
+        folder.run("check @box"),
         refused("no pattern is saved as @box\n")
     );
 }
 
 #[test]
 fn a_refused_save_changes_nothing() {
-    let folder = empty_folder("refused");
-    let here = |args: &[&str]| run_in(&folder, args);
-    assert_eq!(here(&["save", "@mine", "531"]).0, 0);
-    assert_eq!(here(&["save", "@mine", "532"]).0, 1);
+    let folder = Folder::empty("refused");
+    folder.save("@mine", "531");
+    assert_eq!(folder.run("save @mine 532").0, 1);
     for name in ["mine", "@", "@Mine", "@mine/../../away"] {
         let expected = format!("{name:?} isn't a name: use @ and then a to z, 0 to 9 or -\n");
-        assert_eq!(here(&["save", name, "3"]), refused(&expected));
+        assert_eq!(folder.run_args(&["save", name, "3"]), refused(&expected));
     }
-    assert_eq!(here(&["list"]), printed("@mine 531\n"));
+    assert_eq!(folder.run("list"), printed("@mine 531\n"));
 }
 
 #[test]
 fn names_that_look_alike_are_kept_apart() {
-    let folder = empty_folder("alike");
-    let here = |args: &[&str]| run_in(&folder, args);
+    let folder = Folder::empty("alike");
     let long = format!("@{}", "a".repeat(100));
     let longer = format!("{long}a");
     let names = ["@-a", "@a", "@a-", "@a1", "@aa", &long, &longer];
     let mut expected = String::new();
     for (zeros, name) in names.iter().enumerate() {
         let pattern = "0".repeat(zeros + 1);
-        assert_eq!(here(&["save", name, &pattern]).0, 0);
+        folder.save(name, &pattern);
         expected += &format!("{name} {pattern}\n");
     }
-    assert_eq!(here(&["list"]), printed(&expected));
+    assert_eq!(folder.run("list"), printed(&expected));
 }
 
 #[test]
 fn a_save_that_runs_out_of_room_loses_nothing() {
-    let folder = empty_folder("full");
-    let here = |args: &[&str]| run_in(&folder, args);
-    assert_eq!(here(&["save", "@mine", "531"]).0, 0);
-    assert_eq!(here(&["save", "@other", "b1"]).0, 0);
+    let folder = Folder::empty("full");
+    folder.save("@mine", "531");
+    folder.save("@other", "b1");
     for name in ["@mine", "@new"] {
         // With this limit on a file's size, the write fails partway, as it would on a full disk.
-        let output = Command::new("sh")
-            .args(["-c", "trap '' XFSZ; ulimit -f 1; exec \"$@\"", "sh"])
-            .args([
-                env!("CARGO_BIN_EXE_animator"),
-                "save",
-                name,
-                &"3".repeat(5000),
-            ])
-            .current_dir(&folder)
-            .output()
-            .unwrap();
-        assert_eq!(output.status.code(), Some(1));
-        let error = String::from_utf8(output.stderr).unwrap();
+        let script = r#"trap '' XFSZ; ulimit -f 1; exec "$@""#;
+        let (code, _, error) =
+            folder.run_by_shell(script, &format!("save {name} {}", "3".repeat(5000)));
+        assert_eq!(code, 1);
         assert!(
             error.starts_with(&format!("can't save {name}: ")),
             "{error}"
         );
-        assert_eq!(here(&["list"]), printed("@mine 531\n@other b1\n"));
-        assert_eq!(saved_files(&folder), ["@mine", "@other"]);
+        assert_eq!(folder.run("list"), printed("@mine 531\n@other b1\n"));
+        assert_eq!(folder.saved_files(), ["@mine", "@other"]);
     }
 }
 
 #[test]
 fn a_saved_pattern_is_checked_again_when_it_is_used() {
-    let folder = empty_folder("edited");
-    let here = |args: &[&str]| run_in(&folder, args);
-    assert_eq!(here(&["save", "@mine", "531"]).0, 0);
-    fs::write(folder.join("saved-patterns/@mine"), "532\n").unwrap();
-    assert_eq!(here(&["routine", "3", "@mine", "5"]), run("check 532"));
+    let folder = Folder::empty("edited");
+    folder.save("@mine", "531");
+    folder.put("@mine", "532\n");
+    assert_eq!(folder.run("routine 3 @mine 5"), run("check 532"));
 }
 
 #[test]
 fn saves_at_the_same_time_lose_nothing() {
-    let folder = &empty_folder("together");
+    let folder = &Folder::empty("together");
     std::thread::scope(|scope| {
         for n in 1..=9 {
             scope.spawn(move || {
                 for name in [format!("@own-{n}"), "@shared".to_string()] {
-                    assert_eq!(run_in(folder, &["save", &name, &n.to_string()]).0, 0);
+                    folder.save(&name, &n.to_string());
                 }
             });
         }
     });
     let own: String = (1..=9).map(|n| format!("@own-{n} {n}\n")).collect();
-    let listed = run_in(folder, &["list"]);
+    let listed = folder.run("list");
     assert!((1..=9).any(|n| listed == printed(&format!("{own}@shared {n}\n"))));
 }
 
@@ -222,8 +205,9 @@ fn joins_patterns_of_thousands_of_throws() {
 #[test]
 fn stops_quietly_when_its_reader_has_seen_enough() {
     // The diagram is far more than a pipe holds.
-    let args = ["routine", &"3".repeat(50_000), "51", "5"];
-    let mut child = animator(&empty_folder("pipe"), &args)
+    let line = format!("routine {} 51 5", "3".repeat(50_000));
+    let mut child = Folder::empty("pipe")
+        .command(&line)
         .stdout(Stdio::piped())
         .stderr(Stdio::piped())
         .spawn()
@@ -237,9 +221,8 @@ fn stops_quietly_when_its_reader_has_seen_enough() {
 #[test]
 #[cfg(target_os = "linux")]
 fn every_command_keeps_to_its_exit_codes_when_it_cannot_print() {
-    let folder = empty_folder("no-room");
+    let folder = Folder::empty("no-room");
     let full = || fs::File::create("/dev/full").unwrap();
-    let command = |line: &str| animator(&folder, &arguments(line));
     let no_room = refused("can't print: No space left on device (os error 28)\n");
     for line in [
         "check 3",
@@ -248,9 +231,12 @@ fn every_command_keeps_to_its_exit_codes_when_it_cannot_print() {
         "save @mine 531",
         "list",
     ] {
-        assert_eq!(outcome_of(command(line).stdout(full())), no_room);
-        assert_eq!(outcome_of(command(line).stdout(full()).stderr(full())).0, 1);
+        assert_eq!(outcome_of(folder.command(line).stdout(full())), no_room);
+        assert_eq!(
+            outcome_of(folder.command(line).stdout(full()).stderr(full())).0,
+            1
+        );
     }
-    assert_eq!(outcome_of(command("check 532").stderr(full())).0, 1);
-    assert_eq!(outcome_of(command("juggle").stderr(full())).0, 2);
+    assert_eq!(outcome_of(folder.command("check 532").stderr(full())).0, 1);
+    assert_eq!(outcome_of(folder.command("juggle").stderr(full())).0, 2);
 }

@@ -2,14 +2,9 @@
 
 mod common;
 
-use common::{arguments, empty_folder, printed, refused, run_in, saved_files};
+use common::{printed, refused, Folder};
 use std::fs;
 use std::path::Path;
-
-fn put(folder: &Path, name: &str, contents: impl AsRef<[u8]>) {
-    fs::create_dir_all(folder.join("saved-patterns")).unwrap();
-    fs::write(folder.join("saved-patterns").join(name), contents).unwrap();
-}
 
 fn damaged(name: &str) -> String {
     format!(
@@ -20,47 +15,46 @@ fn damaged(name: &str) -> String {
 
 #[test]
 fn every_command_refuses_a_damaged_file_until_it_is_saved_again() {
-    let folder = empty_folder("damaged");
-    let here = |line: &str| run_in(&folder, &arguments(line));
+    let folder = Folder::empty("damaged");
     let whole = printed("531: 3 balls, highest throw 5\n");
     for contents in ["5", "", "53", "531", "531\n441\n"] {
-        put(&folder, "@a", contents);
+        folder.put("@a", contents);
         for line in ["check @a", "routine 3 @a 5", "save @b @a"] {
-            assert_eq!(here(line), refused(&damaged("@a")), "{contents:?}");
+            assert_eq!(folder.run(line), refused(&damaged("@a")), "{contents:?}");
         }
         let in_act = format!("in part B:\n{}", damaged("@a"));
-        assert_eq!(here("act 5 3 @a:2"), refused(&in_act));
-        assert_eq!(saved_files(&folder), ["@a"]);
+        assert_eq!(folder.run("act 5 3 @a:2"), refused(&in_act));
+        assert_eq!(folder.saved_files(), ["@a"]);
 
-        assert_eq!(here("save @a 531").0, 0);
-        assert_eq!(here("check @a"), whole);
+        assert_eq!(folder.run("save @a 531").0, 0);
+        assert_eq!(folder.run("check @a"), whole);
     }
-    put(&folder, "@a", "531\r\n\r\n");
-    assert_eq!(here("check @a"), whole);
+    folder.put("@a", "531\r\n\r\n");
+    assert_eq!(folder.run("check @a"), whole);
 }
 
 #[test]
 fn a_file_that_is_cut_anywhere_is_never_another_pattern() {
-    let folder = empty_folder("cut");
+    let folder = Folder::empty("cut");
     // Most of these begin with other patterns. The last has a space of two bytes.
     for pattern in ["531", "333333", "97531", "123456789", "b1", "5\u{a0}1"] {
         for ending in ["\n", "\r\n"] {
             let whole = format!("{pattern}{ending}").into_bytes();
             for size in 0..whole.len() {
-                put(&folder, "@a", &whole[..size]);
-                let found = run_in(&folder, &["check", "@a"]);
+                folder.put("@a", &whole[..size]);
+                let found = folder.run("check @a");
                 assert_eq!(found, refused(&damaged("@a")), "{pattern} cut to {size}");
             }
-            put(&folder, "@a", whole);
-            let found = run_in(&folder, &["check", "@a"]);
-            assert_eq!(found, run_in(&folder, &["check", pattern]));
+            folder.put("@a", whole);
+            let found = folder.run("check @a");
+            assert_eq!(found, folder.run_args(&["check", pattern]));
         }
     }
 }
 
 #[test]
 fn a_file_is_used_just_when_it_has_one_line_of_throws_and_a_last_line_break() {
-    let folder = empty_folder("lines");
+    let folder = Folder::empty("lines");
     // Each file is up to three of these lines. Any of them can be juggled after any other.
     let lines = ["", " \t\u{a0}", "531", " 4 4 1 "];
     let mut files: Vec<Vec<&str>> = Vec::new();
@@ -74,17 +68,17 @@ fn a_file_is_used_just_when_it_has_one_line_of_throws_and_a_last_line_break() {
     for file in files {
         let throws = file.iter().filter(|line| line.contains('1'));
         let expected = match throws.collect::<Vec<_>>()[..] {
-            [pattern] => run_in(&folder, &["check", pattern]),
+            [pattern] => folder.run_args(&["check", pattern]),
             _ => refused(&damaged("@a")),
         };
         for between in [
             "\n", "\r\n", "\r", "\x0b", "\x0c", "\u{85}", "\u{2028}", "\u{2029}",
         ] {
             let text = file.join(between);
-            put(&folder, "@a", format!("{text}\n"));
-            assert_eq!(run_in(&folder, &["check", "@a"]), expected, "{text:?}");
-            put(&folder, "@a", format!("{text} "));
-            let unended = run_in(&folder, &["check", "@a"]);
+            folder.put("@a", format!("{text}\n"));
+            assert_eq!(folder.run("check @a"), expected, "{text:?}");
+            folder.put("@a", format!("{text} "));
+            let unended = folder.run("check @a");
             assert_eq!(unended, refused(&damaged("@a")), "{text:?}");
         }
     }
@@ -92,15 +86,13 @@ fn a_file_is_used_just_when_it_has_one_line_of_throws_and_a_last_line_break() {
 
 #[test]
 fn lists_the_patterns_that_she_can_use_and_then_names_the_others() {
-    let folder = empty_folder("list-damaged");
-    let here = |args: &[&str]| run_in(&folder, args);
-    let path = |name| folder.join("saved-patterns").join(name);
-    assert_eq!(here(&["save", "@a", "3"]).0, 0);
-    assert_eq!(here(&["save", "@z", "51"]).0, 0);
-    put(&folder, "@b", "");
-    put(&folder, "@c", "532\n");
-    put(&folder, "@d", "531\n441\n");
-    fs::create_dir(path("@e")).unwrap();
+    let folder = Folder::empty("list-damaged");
+    folder.save("@a", "3");
+    folder.save("@z", "51");
+    folder.put("@b", "");
+    folder.put("@c", "532\n");
+    folder.put("@d", "531\n441\n");
+    fs::create_dir(folder.file_of("@e")).unwrap();
 
     let others = [
         &damaged("@b"),
@@ -110,16 +102,16 @@ fn lists_the_patterns_that_she_can_use_and_then_names_the_others() {
         "can't load @e: Is a directory (os error 21)\n",
     ];
     assert_eq!(
-        here(&["list"]),
+        folder.run("list"),
         (1, "@a 3\n@z 51\n".into(), others.concat())
     );
-    assert_eq!(here(&["check", "@c"]), here(&["check", "532"]));
+    assert_eq!(folder.run("check @c"), folder.run("check 532"));
 
     for name in ["@b", "@c", "@d"] {
-        fs::remove_file(path(name)).unwrap();
+        fs::remove_file(folder.file_of(name)).unwrap();
     }
-    fs::remove_dir(path("@e")).unwrap();
-    assert_eq!(here(&["list"]), printed("@a 3\n@z 51\n"));
+    fs::remove_dir(folder.file_of("@e")).unwrap();
+    assert_eq!(folder.run("list"), printed("@a 3\n@z 51\n"));
 }
 
 #[test]
@@ -137,15 +129,15 @@ fn a_name_is_listed_just_when_it_can_be_checked_whatever_is_beside_it() {
     ];
     for first in kinds {
         for second in kinds {
-            let folder = empty_folder("list-any");
-            put(&folder, "@b", "B 1\n");
-            first(&folder.join("saved-patterns/@a")).unwrap();
-            second(&folder.join("saved-patterns/@c")).unwrap();
+            let folder = Folder::empty("list-any");
+            folder.put("@b", "B 1\n");
+            first(&folder.file_of("@a")).unwrap();
+            second(&folder.file_of("@c")).unwrap();
             let (usable, others): (Vec<_>, Vec<_>) = ["@a", "@b", "@c"]
                 .into_iter()
-                .partition(|name| run_in(&folder, &["check", name]).0 == 0);
+                .partition(|name| folder.run_args(&["check", name]).0 == 0);
 
-            let (code, listed, error) = run_in(&folder, &["list"]);
+            let (code, listed, error) = folder.run("list");
             let lines = usable.iter().map(|name| format!("{name} B 1\n"));
             assert_eq!(listed, lines.collect::<String>());
             let named = error.match_indices('@').map(|(at, _)| &error[at..at + 2]);
@@ -159,18 +151,18 @@ fn a_name_is_listed_just_when_it_can_be_checked_whatever_is_beside_it() {
 #[test]
 #[cfg(target_os = "linux")]
 fn list_names_a_damaged_file_even_if_it_cannot_print_or_its_reader_has_gone() {
-    use common::{animator, outcome_of};
+    use common::outcome_of;
     use std::os::{fd::OwnedFd, unix::net::UnixStream};
 
-    let folder = empty_folder("list-unprinted");
-    put(&folder, "@a", "3\n");
-    put(&folder, "@b", "5");
+    let folder = Folder::empty("list-unprinted");
+    folder.put("@a", "3\n");
+    folder.put("@b", "5");
     let full = fs::File::create("/dev/full").unwrap();
     let both = damaged("@b") + "can't print: No space left on device (os error 28)\n";
-    let found = outcome_of(animator(&folder, &["list"]).stdout(full));
+    let found = outcome_of(folder.command("list").stdout(full));
     assert_eq!(found, refused(&both));
 
     let unread = OwnedFd::from(UnixStream::pair().unwrap().0);
-    let found = outcome_of(animator(&folder, &["list"]).stdout(unread));
+    let found = outcome_of(folder.command("list").stdout(unread));
     assert_eq!(found, refused(&damaged("@b")));
 }

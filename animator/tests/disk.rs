@@ -4,10 +4,7 @@
 
 mod common;
 
-use common::{
-    animator, empty_folder, mode_of, outcome_of, printed, refused, run_in, saved_files, set_mode,
-    Outcome,
-};
+use common::{mode_of, outcome_of, printed, refused, set_mode, Folder, ANIMATOR};
 use std::collections::BTreeSet;
 use std::fs;
 use std::ops::Range;
@@ -28,48 +25,44 @@ static WATCHER: LazyLock<PathBuf> = LazyLock::new(|| {
 });
 
 /// A save of 531 as @mine, which logs its calls.
-fn watched_save(folder: &Path) -> Command {
-    let mut command = animator(folder, &["save", "@mine", "531"]);
+fn watched_save(folder: &Folder) -> Command {
+    let mut command = folder.command("save @mine 531");
     command.env("LD_PRELOAD", &*WATCHER);
-    command.env("DISK_LOG", folder.join("log"));
+    command.env("DISK_LOG", folder.path.join("log"));
     command
 }
 
 /// The same save, which runs a shell command before its call number `at`.
-fn interrupted_save(folder: &Path, at: usize, interruption: &str) -> Command {
+fn interrupted_save(folder: &Folder, at: usize, interruption: &str) -> Command {
     let mut command = watched_save(folder);
     command.env("DISK_AT", at.to_string());
     command.env("DISK_DO", interruption);
-    command.env("ANIMATOR", env!("CARGO_BIN_EXE_animator"));
+    command.env("ANIMATOR", ANIMATOR);
     command
 }
 
-fn listed(folder: &Path) -> Outcome {
-    run_in(folder, &["list"])
-}
-
 /// A folder in which @mine is 3 and @old is 71.
-fn folder_in_use(name: &str) -> PathBuf {
-    let folder = empty_folder(name);
-    assert_eq!(run_in(&folder, &["save", "@mine", "3"]).0, 0);
-    assert_eq!(run_in(&folder, &["save", "@old", "71"]).0, 0);
+fn folder_in_use(name: &str) -> Folder {
+    let folder = Folder::empty(name);
+    folder.save("@mine", "3");
+    folder.save("@old", "71");
     folder
 }
 
 /// The numbers of all the calls that a save makes in a folder like this one.
-fn calls_of_a_save(folder: &Path) -> Range<usize> {
+fn calls_of_a_save(folder: &Folder) -> Range<usize> {
     assert_eq!(outcome_of(&mut watched_save(folder)).0, 0);
-    let log = fs::read_to_string(folder.join("log")).unwrap();
+    let log = fs::read_to_string(folder.path.join("log")).unwrap();
     assert!(log.contains("write"), "disk.c didn't see the save");
     0..log.lines().count()
 }
 
 #[test]
 fn a_save_leaves_alone_one_that_has_the_same_process_id() {
-    let folder = empty_folder("same-id");
+    let folder = Folder::empty("same-id");
     let other_save = r#""$ANIMATOR" save @other b1"#;
     let outcome = outcome_of(&mut interrupted_save(&folder, 1, other_save));
-    assert_eq!(listed(&folder), printed("@mine 531\n@other b1\n"));
+    assert_eq!(folder.run("list"), printed("@mine 531\n@other b1\n"));
     assert_eq!(outcome, printed("saved b1 as @other\nsaved 531 as @mine\n"));
 }
 
@@ -80,7 +73,7 @@ fn each_name_gets_its_own_pattern_wherever_another_save_cuts_in() {
         let other_save = r#""$ANIMATOR" save @other 97531"#;
         let outcome = outcome_of(&mut interrupted_save(&folder, at, other_save));
         let expected = "@mine 531\n@old 71\n@other 97531\n";
-        assert_eq!(listed(&folder), printed(expected), "call {at}");
+        assert_eq!(folder.run("list"), printed(expected), "call {at}");
         assert_eq!(outcome.0, 0, "call {at}");
     }
 }
@@ -92,7 +85,7 @@ fn two_saves_under_one_name_leave_one_of_them_whole() {
         let other_save = r#""$ANIMATOR" save @mine 97531"#;
         let outcome = outcome_of(&mut interrupted_save(&folder, at, other_save));
         let whole = ["531", "97531"].map(|mine| printed(&format!("@mine {mine}\n@old 71\n")));
-        let found = listed(&folder);
+        let found = folder.run("list");
         assert!(whole.contains(&found), "call {at}: {found:?}");
         assert_eq!(outcome.0, 0, "call {at}");
     }
@@ -105,11 +98,11 @@ fn a_save_that_is_killed_anywhere_harms_no_pattern_and_no_later_save() {
         let killed = interrupted_save(&folder, at, "kill -9 $PPID").status();
         assert_eq!(killed.unwrap().code(), None);
         let whole = ["3", "531"].map(|mine| printed(&format!("@mine {mine}\n@old 71\n")));
-        let found = listed(&folder);
+        let found = folder.run("list");
         assert!(whole.contains(&found), "call {at}: {found:?}");
 
         assert_eq!(outcome_of(&mut watched_save(&folder)).0, 0);
-        assert_eq!(listed(&folder), printed("@mine 531\n@old 71\n"));
+        assert_eq!(folder.run("list"), printed("@mine 531\n@old 71\n"));
     }
 }
 
@@ -117,7 +110,7 @@ fn a_save_that_is_killed_anywhere_harms_no_pattern_and_no_later_save() {
 fn a_save_syncs_its_folder_last() {
     let folder = folder_in_use("synced");
     assert_eq!(outcome_of(&mut watched_save(&folder)).0, 0);
-    let log = fs::read_to_string(folder.join("log")).unwrap();
+    let log = fs::read_to_string(folder.path.join("log")).unwrap();
     let last = log.lines().last().unwrap();
     assert!(
         last.starts_with("fsync") && last.ends_with("/saved-patterns\t"),
@@ -126,9 +119,9 @@ fn a_save_syncs_its_folder_last() {
 }
 
 /// Goes through the logged calls as a disk would, and checks that a power cut could undo none.
-fn assert_safe_from_a_power_cut(folder: &Path) {
-    let log = fs::read_to_string(folder.join("log")).unwrap();
-    let folder = folder.canonicalize().unwrap();
+fn assert_safe_from_a_power_cut(folder: &Folder) {
+    let log = fs::read_to_string(folder.path.join("log")).unwrap();
+    let folder = folder.path.canonicalize().unwrap();
     let mut made = BTreeSet::new();
     let mut unsynced = BTreeSet::new();
     for line in log.lines() {
@@ -151,7 +144,7 @@ fn assert_safe_from_a_power_cut(folder: &Path) {
 
 #[test]
 fn a_power_cut_cannot_undo_a_first_save_or_a_later_one() {
-    let folder = empty_folder("power");
+    let folder = Folder::empty("power");
     for _ in 0..2 {
         assert_eq!(outcome_of(&mut watched_save(&folder)).0, 0);
         assert_safe_from_a_power_cut(&folder);
@@ -160,17 +153,17 @@ fn a_power_cut_cannot_undo_a_first_save_or_a_later_one() {
 
 #[test]
 fn a_power_cut_cannot_undo_a_save_that_follows_a_killed_one() {
-    for at in calls_of_a_save(&empty_folder("power-killed")) {
-        let folder = empty_folder("power-killed");
+    for at in calls_of_a_save(&Folder::empty("power-killed")) {
+        let folder = Folder::empty("power-killed");
         let killed = interrupted_save(&folder, at, "kill -9 $PPID").status();
         assert_eq!(killed.unwrap().code(), None);
 
         // Its draft holds nothing that she was told is saved.
-        let log = fs::read_to_string(folder.join("log")).unwrap_or_default();
+        let log = fs::read_to_string(folder.path.join("log")).unwrap_or_default();
         let others = log
             .split_inclusive('\n')
             .filter(|it| !it.starts_with("write"));
-        fs::write(folder.join("log"), others.collect::<String>()).unwrap();
+        fs::write(folder.path.join("log"), others.collect::<String>()).unwrap();
 
         assert_eq!(outcome_of(&mut watched_save(&folder)).0, 0);
         assert_safe_from_a_power_cut(&folder);
@@ -201,8 +194,8 @@ fn whichever_call_fails_she_is_told_the_truth_and_nothing_is_left_behind() {
         };
         assert_eq!(code, 1, "call {at}");
         let expected = format!("@mine {mine}\n@old 71\n");
-        assert_eq!(listed(&folder), printed(&expected), "call {at}");
-        assert_eq!(saved_files(&folder), ["@mine", "@old"], "call {at}");
+        assert_eq!(folder.run("list"), printed(&expected), "call {at}");
+        assert_eq!(folder.saved_files(), ["@mine", "@old"], "call {at}");
     }
 }
 
@@ -210,7 +203,7 @@ fn whichever_call_fails_she_is_told_the_truth_and_nothing_is_left_behind() {
 fn a_private_pattern_is_never_open_to_others_wherever_its_save_stops() {
     let private_folder = || {
         let folder = folder_in_use("stopped-private");
-        set_mode(&folder.join("saved-patterns/@mine"), 0o400);
+        set_mode(&folder.file_of("@mine"), 0o400);
         folder
     };
     for at in calls_of_a_save(&private_folder()) {
@@ -219,10 +212,10 @@ fn a_private_pattern_is_never_open_to_others_wherever_its_save_stops() {
             interrupted_save(&folder, at, interruption)
                 .output()
                 .unwrap();
-            let mode = |name: &str| mode_of(&folder.join("saved-patterns").join(name));
+            let mode = |name: &str| mode_of(&folder.file_of(name));
             assert_eq!(mode("@mine"), 0o400, "call {at}");
             // That goes for any draft too.
-            for name in saved_files(&folder).iter().filter(|name| *name != "@old") {
+            for name in folder.saved_files().iter().filter(|name| *name != "@old") {
                 assert_eq!(mode(name) & 0o077, 0, "{name} at call {at}");
             }
         }

@@ -4,9 +4,7 @@
 
 mod common;
 
-use common::{
-    animator, arguments, empty_folder, outcome_of, printed, refused, run_by_shell, run_in,
-};
+use common::{outcome_of, printed, refused, Folder};
 use std::fs::{self, File};
 use std::os::{fd::OwnedFd, unix::net::UnixStream};
 
@@ -22,16 +20,16 @@ const COMMANDS: [&str; 6] = [
 
 #[test]
 fn an_output_that_is_open_only_for_reading_is_reported() {
-    let folder = empty_folder("read-only");
-    let cues = folder.join("cues.txt");
+    let folder = Folder::empty("read-only");
+    let cues = folder.path.join("cues.txt");
     fs::write(&cues, "an old cue sheet\n").unwrap();
     for line in COMMANDS {
-        let mut command = animator(&folder, &arguments(line));
+        let mut command = folder.command(line);
         let found = outcome_of(command.stdout(File::open(&cues).unwrap()));
         let expected = "can't print: Bad file descriptor (os error 9)\n";
         assert_eq!(found, refused(expected), "{line}");
     }
-    assert_eq!(run_in(&folder, &["list"]), printed("@q 441\n"));
+    assert_eq!(folder.run("list"), printed("@q 441\n"));
 }
 
 #[test]
@@ -50,24 +48,24 @@ fn every_command_fails_whenever_an_open_output_will_not_take_all_of_its_answer()
             "File too large (os error 27)",
         ),
     ] {
-        let folder = empty_folder("unprinted");
+        let folder = Folder::empty("unprinted");
         for line in COMMANDS {
             let expected = refused(&format!("can't print: {reason}\n"));
-            let found = run_by_shell(&folder, script, line);
+            let found = folder.run_by_shell(script, line);
             assert_eq!(found, expected, "{line} in {script}");
         }
-        assert_eq!(run_in(&folder, &["list"]), printed("@q 441\n"));
+        assert_eq!(folder.run("list"), printed("@q 441\n"));
     }
 }
 
 #[test]
 fn every_command_ends_quietly_if_its_reader_has_gone_or_its_output_is_closed() {
-    let folder = empty_folder("unread");
+    let folder = Folder::empty("unread");
     for line in COMMANDS {
         let unread = OwnedFd::from(UnixStream::pair().unwrap().0);
-        let mut command = animator(&folder, &arguments(line));
+        let mut command = folder.command(line);
         assert_eq!(outcome_of(command.stdout(unread)), printed(""), "{line}");
-        assert_eq!(run_by_shell(&folder, r#""$@" >&-"#, line), printed(""));
+        assert_eq!(folder.run_by_shell(r#""$@" >&-"#, line), printed(""));
     }
-    assert_eq!(run_in(&folder, &["list"]), printed("@q 441\n"));
+    assert_eq!(folder.run("list"), printed("@q 441\n"));
 }

@@ -2,32 +2,32 @@
 
 mod common;
 
-use common::{empty_folder, mode_of, printed, run_by_shell, run_in, set_mode};
+use common::{mode_of, printed, set_mode, Folder};
 use std::fs;
 use std::os::unix::fs::{chown, symlink, MetadataExt};
 
 #[test]
 fn a_private_pattern_stays_private() {
-    let folder = empty_folder("private");
-    let path = folder.join("saved-patterns/@p");
-    let save = |line| assert_eq!(run_by_shell(&folder, r#"umask 022; "$@""#, line).0, 0);
+    let folder = Folder::empty("private");
+    let path = folder.file_of("@p");
+    let save = |line| assert_eq!(folder.run_by_shell(r#"umask 022; "$@""#, line).0, 0);
     save("save @p 3");
     assert_eq!(mode_of(&path), 0o644);
     for mode in [0o600, 0o664] {
         set_mode(&path, mode);
         save("save @p 51");
         assert_eq!(mode_of(&path), mode);
-        assert_eq!(run_in(&folder, &["list"]), printed("@p 51\n"));
+        assert_eq!(folder.run("list"), printed("@p 51\n"));
     }
 }
 
 #[test]
 fn a_save_keeps_any_permissions_and_gives_a_new_name_the_usual_ones() {
     for umask in [0o000, 0o022, 0o077] {
-        let folder = empty_folder("modes");
-        let [path, other] = ["@p", "@other"].map(|name| folder.join("saved-patterns").join(name));
+        let folder = Folder::empty("modes");
+        let [path, other] = ["@p", "@other"].map(|name| folder.file_of(name));
         let script = format!(r#"umask {umask:o}; "$@""#);
-        let save = |line| assert_eq!(run_by_shell(&folder, &script, line).0, 0);
+        let save = |line| assert_eq!(folder.run_by_shell(&script, line).0, 0);
         save("save @p 3");
         save("save @other @p");
         // Steps of 7 give the owner, the group and the others each of their eight settings.
@@ -42,15 +42,15 @@ fn a_save_keeps_any_permissions_and_gives_a_new_name_the_usual_ones() {
 
 #[test]
 fn the_permissions_still_apply_to_the_same_owner_and_group() {
-    let folder = empty_folder("owners");
-    let path = folder.join("saved-patterns/@p");
+    let folder = Folder::empty("owners");
+    let path = folder.file_of("@p");
     let owners = || fs::metadata(&path).map(|it| (it.uid(), it.gid())).unwrap();
-    assert_eq!(run_in(&folder, &["save", "@p", "3"]).0, 0);
+    folder.save("@p", "3");
     // Only root can give a file away. For anyone else, this test's file stays their own.
     let _ = chown(&path, Some(1234), Some(5678));
     set_mode(&path, 0o640);
     let before = owners();
-    assert_eq!(run_in(&folder, &["save", "@p", "51"]).0, 0);
+    folder.save("@p", "51");
     assert_eq!((owners(), mode_of(&path)), (before, 0o640));
 }
 
@@ -62,13 +62,13 @@ fn a_save_over_a_link_keeps_the_permissions_of_the_file_that_it_led_to() {
         ("@p", 0o644),
         ("..", 0o644),
     ] {
-        let folder = empty_folder("links");
-        let path = folder.join("saved-patterns/@p");
-        fs::create_dir(folder.join("saved-patterns")).unwrap();
-        fs::write(folder.join("private"), "3\n").unwrap();
-        set_mode(&folder.join("private"), 0o600);
+        let folder = Folder::empty("links");
+        let path = folder.file_of("@p");
+        fs::create_dir(folder.saved_folder()).unwrap();
+        fs::write(folder.path.join("private"), "3\n").unwrap();
+        set_mode(&folder.path.join("private"), 0o600);
         symlink(target, &path).unwrap();
-        let saved = run_by_shell(&folder, r#"umask 022; "$@""#, "save @p 51");
+        let saved = folder.run_by_shell(r#"umask 022; "$@""#, "save @p 51");
         assert_eq!(saved, printed("saved 51 as @p\n"));
         assert_eq!(mode_of(&path), mode, "{target}");
     }

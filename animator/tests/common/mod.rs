@@ -8,11 +8,13 @@ use std::os::unix::fs::PermissionsExt;
 use std::path::{Path, PathBuf};
 use std::process::Command;
 
+pub const ANIMATOR: &str = env!("CARGO_BIN_EXE_animator");
+
 /// The exit code, the standard output and the standard error.
 pub type Outcome = (i32, String, String);
 
 /// Each space ends an argument, so a line that ends with a space has an empty one.
-pub fn arguments(line: &str) -> Vec<&str> {
+fn arguments(line: &str) -> Vec<&str> {
     line.split(' ').collect()
 }
 
@@ -23,24 +25,82 @@ pub fn run(line: &str) -> Outcome {
 
 /// Runs arguments that may have spaces in them.
 pub fn run_args(args: &[&str]) -> Outcome {
-    run_in(Path::new(env!("CARGO_TARGET_TMPDIR")), args)
+    let path = PathBuf::from(env!("CARGO_TARGET_TMPDIR"));
+    Folder { path }.run_args(args)
 }
 
-pub fn run_in(folder: &Path, args: &[&str]) -> Outcome {
-    outcome_of(&mut animator(folder, args))
+/// A folder to run the animator in, which has its own saved patterns.
+pub struct Folder {
+    pub path: PathBuf,
 }
 
-/// Runs a shell script, in which "$@" is the animator with this line's arguments.
-pub fn run_by_shell(folder: &Path, script: &str, line: &str) -> Outcome {
-    let mut shell = Command::new("sh");
-    shell.args(["-c", script, "sh", env!("CARGO_BIN_EXE_animator")]);
-    outcome_of(shell.args(arguments(line)).current_dir(folder))
-}
+impl Folder {
+    /// Tests run at the same time, so each needs its own name.
+    pub fn empty(name: &str) -> Self {
+        let path = Path::new(env!("CARGO_TARGET_TMPDIR")).join(name);
+        if path.exists() {
+            fs::remove_dir_all(&path).unwrap();
+        }
+        fs::create_dir_all(&path).unwrap();
+        Self { path }
+    }
 
-pub fn animator(folder: &Path, args: &[&str]) -> Command {
-    let mut command = Command::new(env!("CARGO_BIN_EXE_animator"));
-    command.args(args).current_dir(folder);
-    command
+    pub fn run(&self, line: &str) -> Outcome {
+        self.run_args(&arguments(line))
+    }
+
+    pub fn run_args(&self, args: &[&str]) -> Outcome {
+        outcome_of(self.program(ANIMATOR).args(args))
+    }
+
+    /// Runs a shell script, in which "$@" is the animator with this line's arguments.
+    pub fn run_by_shell(&self, script: &str, line: &str) -> Outcome {
+        let mut shell = self.program("sh");
+        shell.args(["-c", script, "sh", ANIMATOR]);
+        outcome_of(shell.args(arguments(line)))
+    }
+
+    /// A line that hasn't been run yet, for a test to give it an output or an environment.
+    pub fn command(&self, line: &str) -> Command {
+        let mut command = self.program(ANIMATOR);
+        command.args(arguments(line));
+        command
+    }
+
+    fn program(&self, name: &str) -> Command {
+        let mut command = Command::new(name);
+        command.current_dir(&self.path);
+        command
+    }
+
+    /// Saves a pattern with the animator, which has to succeed.
+    pub fn save(&self, name: &str, pattern: &str) {
+        assert_eq!(self.run_args(&["save", name, pattern]).0, 0);
+    }
+
+    /// Writes a saved file by hand.
+    pub fn put(&self, name: &str, contents: impl AsRef<[u8]>) {
+        fs::create_dir_all(self.saved_folder()).unwrap();
+        fs::write(self.file_of(name), contents).unwrap();
+    }
+
+    pub fn saved_folder(&self) -> PathBuf {
+        self.path.join("saved-patterns")
+    }
+
+    pub fn file_of(&self, name: &str) -> PathBuf {
+        self.saved_folder().join(name)
+    }
+
+    /// Everything in saved-patterns/, including what `list` leaves out.
+    pub fn saved_files(&self) -> Vec<String> {
+        let entries = fs::read_dir(self.saved_folder()).unwrap();
+        let mut names: Vec<String> = entries
+            .map(|entry| entry.unwrap().file_name().into_string().unwrap())
+            .collect();
+        names.sort();
+        names
+    }
 }
 
 pub fn outcome_of(command: &mut Command) -> Outcome {
@@ -48,15 +108,6 @@ pub fn outcome_of(command: &mut Command) -> Outcome {
     let text = |bytes| String::from_utf8(bytes).unwrap();
     let code = output.status.code().unwrap();
     (code, text(output.stdout), text(output.stderr))
-}
-
-pub fn empty_folder(name: &str) -> PathBuf {
-    let folder = Path::new(env!("CARGO_TARGET_TMPDIR")).join(name);
-    if folder.exists() {
-        fs::remove_dir_all(&folder).unwrap();
-    }
-    fs::create_dir_all(&folder).unwrap();
-    folder
 }
 
 pub fn printed(text: &str) -> Outcome {
@@ -71,16 +122,6 @@ pub fn refused(text: &str) -> Outcome {
 pub fn row(label: &str, diagram: &str) -> String {
     let blocks = diagram.lines().filter_map(|line| line.strip_prefix(label));
     blocks.collect::<String>().replace(' ', "")
-}
-
-/// Everything in a folder's saved-patterns/, including what `list` leaves out.
-pub fn saved_files(folder: &Path) -> Vec<String> {
-    let entries = fs::read_dir(folder.join("saved-patterns")).unwrap();
-    let mut names: Vec<String> = entries
-        .map(|entry| entry.unwrap().file_name().into_string().unwrap())
-        .collect();
-    names.sort();
-    names
 }
 
 pub fn mode_of(path: &Path) -> u32 {
