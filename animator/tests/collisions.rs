@@ -62,6 +62,16 @@ fn assert_marks(pattern: &str) {
 }
 
 #[test]
+fn points_to_the_throws_that_collide() {
+    let expected = "\
+4343 can't be juggled
+^^   the 4 on beat 1 and the 3 on beat 2 would land together
+  ^^ the 4 on beat 3 and the 3 on beat 4 would land together
+";
+    assert_eq!(run_args(&["check", "4 3 4 3"]), refused(expected));
+}
+
+#[test]
 fn points_to_a_0_that_a_ball_would_land_on() {
     let expected = "\
 510 can't be juggled

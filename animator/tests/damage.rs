@@ -2,15 +2,16 @@
 
 mod common;
 
-use common::{printed, refused, Folder};
+use common::{damaged, printed, refused, run, Folder};
 use std::fs;
 use std::path::Path;
 
-fn damaged(name: &str) -> String {
-    format!(
-        "{name} is damaged, so save it again: \
-         its file needs just one line of throws, ending with a line break\n"
-    )
+#[test]
+fn a_saved_pattern_is_checked_again_when_it_is_used() {
+    let folder = Folder::empty("edited");
+    folder.save("@mine", "531");
+    folder.put("@mine", "532\n");
+    assert_eq!(folder.run("routine 3 @mine 5"), run("check 532"));
 }
 
 #[test]
@@ -146,23 +147,4 @@ fn a_name_is_listed_just_when_it_can_be_checked_whatever_is_beside_it() {
             assert_eq!(code, if others.is_empty() { 0 } else { 1 });
         }
     }
-}
-
-#[test]
-#[cfg(target_os = "linux")]
-fn list_names_a_damaged_file_even_if_it_cannot_print_or_its_reader_has_gone() {
-    use common::outcome_of;
-    use std::os::{fd::OwnedFd, unix::net::UnixStream};
-
-    let folder = Folder::empty("list-unprinted");
-    folder.put("@a", "3\n");
-    folder.put("@b", "5");
-    let full = fs::File::create("/dev/full").unwrap();
-    let both = damaged("@b") + "can't print: No space left on device (os error 28)\n";
-    let found = outcome_of(folder.command("list").stdout(full));
-    assert_eq!(found, refused(&both));
-
-    let unread = OwnedFd::from(UnixStream::pair().unwrap().0);
-    let found = outcome_of(folder.command("list").stdout(unread));
-    assert_eq!(found, refused(&damaged("@b")));
 }

@@ -1,12 +1,11 @@
 //! What each command does when its output won't take the answer.
 
-#![cfg(target_os = "linux")]
-
 mod common;
 
-use common::{outcome_of, printed, refused, Folder};
+use common::{damaged, outcome_of, printed, refused, Folder};
 use std::fs::{self, File};
 use std::os::{fd::OwnedFd, unix::net::UnixStream};
+use std::process::Stdio;
 
 /// The save comes first, so that there's something to list.
 const COMMANDS: [&str; 6] = [
@@ -18,7 +17,20 @@ const COMMANDS: [&str; 6] = [
     "act 5 3 3 --finish 5",
 ];
 
+const NO_ROOM: &str = "can't print: No space left on device (os error 28)\n";
+
+/// An output that has no room.
+fn full() -> File {
+    File::create("/dev/full").unwrap()
+}
+
+/// An output whose reader has gone.
+fn unread() -> OwnedFd {
+    UnixStream::pair().unwrap().0.into()
+}
+
 #[test]
+#[cfg(target_os = "linux")]
 fn an_output_that_is_open_only_for_reading_is_reported() {
     let folder = Folder::empty("read-only");
     let cues = folder.path.join("cues.txt");
@@ -33,6 +45,7 @@ fn an_output_that_is_open_only_for_reading_is_reported() {
 }
 
 #[test]
+#[cfg(target_os = "linux")]
 fn every_command_fails_whenever_an_open_output_will_not_take_all_of_its_answer() {
     for (script, reason) in [
         (
@@ -59,13 +72,61 @@ fn every_command_fails_whenever_an_open_output_will_not_take_all_of_its_answer()
 }
 
 #[test]
+#[cfg(target_os = "linux")]
 fn every_command_ends_quietly_if_its_reader_has_gone_or_its_output_is_closed() {
     let folder = Folder::empty("unread");
     for line in COMMANDS {
-        let unread = OwnedFd::from(UnixStream::pair().unwrap().0);
         let mut command = folder.command(line);
-        assert_eq!(outcome_of(command.stdout(unread)), printed(""), "{line}");
+        assert_eq!(outcome_of(command.stdout(unread())), printed(""), "{line}");
         assert_eq!(folder.run_by_shell(r#""$@" >&-"#, line), printed(""));
     }
     assert_eq!(folder.run("list"), printed("@q 441\n"));
+}
+
+#[test]
+fn stops_quietly_when_its_reader_has_seen_enough() {
+    // The diagram is far more than a pipe holds.
+    let line = format!("routine {} 51 5", "3".repeat(50_000));
+    let mut child = Folder::empty("pipe")
+        .command(&line)
+        .stdout(Stdio::piped())
+        .stderr(Stdio::piped())
+        .spawn()
+        .unwrap();
+    drop(child.stdout.take());
+    let output = child.wait_with_output().unwrap();
+    assert_eq!(String::from_utf8(output.stderr).unwrap(), "");
+    assert_eq!(output.status.code(), Some(0));
+}
+
+#[test]
+#[cfg(target_os = "linux")]
+fn every_command_keeps_to_its_exit_codes_when_it_cannot_print() {
+    let folder = Folder::empty("no-room");
+    for line in COMMANDS {
+        assert_eq!(
+            outcome_of(folder.command(line).stdout(full())),
+            refused(NO_ROOM)
+        );
+        assert_eq!(
+            outcome_of(folder.command(line).stdout(full()).stderr(full())).0,
+            1
+        );
+    }
+    assert_eq!(outcome_of(folder.command("check 532").stderr(full())).0, 1);
+    assert_eq!(outcome_of(folder.command("juggle").stderr(full())).0, 2);
+}
+
+#[test]
+#[cfg(target_os = "linux")]
+fn list_names_a_damaged_file_even_if_it_cannot_print_or_its_reader_has_gone() {
+    let folder = Folder::empty("list-unprinted");
+    folder.put("@a", "3\n");
+    folder.put("@b", "5");
+    let both = damaged("@b") + NO_ROOM;
+    let found = outcome_of(folder.command("list").stdout(full()));
+    assert_eq!(found, refused(&both));
+
+    let found = outcome_of(folder.command("list").stdout(unread()));
+    assert_eq!(found, refused(&damaged("@b")));
 }

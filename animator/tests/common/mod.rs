@@ -131,3 +131,11 @@ pub fn mode_of(path: &Path) -> u32 {
 pub fn set_mode(path: &Path, mode: u32) {
     fs::set_permissions(path, fs::Permissions::from_mode(mode)).unwrap();
 }
+
+/// What the animator says of a damaged file.
+pub fn damaged(name: &str) -> String {
+    format!(
+        "{name} is damaged, so save it again: \
+         its file needs just one line of throws, ending with a line break\n"
+    )
+}
