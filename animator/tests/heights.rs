@@ -2,7 +2,7 @@
 
 mod common;
 
-use common::{refused, run, Outcome};
+use common::{planned, refused, run, Outcome};
 
 fn bad_routine_limit(number: &str) -> Outcome {
     refused(&format!(
@@ -22,11 +22,18 @@ fn bad_finish(number: &str) -> Outcome {
     ))
 }
 
+fn unreadable(text: &str, purpose: &str) -> Outcome {
+    refused(&format!(
+        "can't read {text:?} as {purpose}: use a number such as 7\n"
+    ))
+}
+
 #[test]
 fn a_forgotten_highest_throw_does_not_take_the_first_part() {
     assert_eq!(run("act 531 3 51"), bad_act_limit("531"));
     assert_eq!(run("act 51 3 531 441"), bad_act_limit("51"));
     assert_eq!(run("act 36 3 51"), bad_act_limit("36"));
+    assert_eq!(run("act 3:2 531 3"), unreadable("3:2", "the highest throw"));
 }
 
 #[test]
@@ -69,19 +76,42 @@ fn every_command_takes_just_0_to_35_as_the_highest_throw() {
 }
 
 #[test]
-fn a_huge_or_negative_finish_is_out_of_range() {
-    for number in ["99999999999", "-1", &format!("1{}", "0".repeat(30))] {
-        let found = run(&format!("act 35 3 531 --finish {number}"));
-        assert_eq!(found, bad_finish(number));
-    }
-    assert_eq!(run("act 5 3 71 --finish -1"), run("act 5 3 71"));
-}
-
-#[test]
 fn a_huge_or_negative_highest_throw_is_out_of_range() {
     for number in ["99999999999", "-1"] {
         let found = run(&format!("routine 3 51 {number}"));
         assert_eq!(found, bad_routine_limit(number));
+    }
+    assert_eq!(run("routine 3 3 -1"), bad_routine_limit("-1"));
+}
+
+#[test]
+fn a_finish_is_a_number_or_a_letter() {
+    let line = "act b 3:2 531:1 --finish 11";
+    let (cues, throws) = planned(line);
+    assert_eq!(throws, "33531b");
+    assert!(cues.contains("\nFinish: throw b on beat 6 (L), caught on beat 17 (R)\n"));
+    assert_eq!(run("act b 3:2 531:1 --finish b"), run(line));
+    assert_eq!(run("act b 3:2 531:1 --finish B"), run(line));
+}
+
+#[test]
+fn refuses_a_finish_that_is_not_a_throw_of_1_to_35() {
+    let huge = format!("1{}", "0".repeat(30));
+    for number in [
+        "0",
+        "36",
+        "261",
+        "-1",
+        "99999999999",
+        "18446744073709551621",
+        &huge,
+    ] {
+        let found = run(&format!("act 35 3 531 --finish {number}"));
+        assert_eq!(found, bad_finish(number));
+    }
+    for text in ["high", "", "5:1", "--finish"] {
+        let found = run(&format!("act 35 3 531 --finish {text}"));
+        assert_eq!(found, unreadable(text, "the finish"));
     }
 }
 
@@ -130,8 +160,10 @@ fn anything_else_still_cannot_be_read_however_it_starts() {
             ("act TEXT 3 3", "the highest throw"),
             ("act 35 3 3 --finish TEXT", "the finish"),
         ] {
-            let reason = format!("can't read {text:?} as {purpose}: use a number such as 7\n");
-            assert_eq!(run(&line.replace("TEXT", &text)), refused(&reason));
+            assert_eq!(
+                run(&line.replace("TEXT", &text)),
+                unreadable(&text, purpose)
+            );
         }
     }
 }

@@ -56,8 +56,6 @@ fn says_why_there_is_no_routine() {
     let high = "the second pattern has a throw of 11, which is above your limit of 10\n";
     assert_eq!(run("routine 6 b1 10"), refused(high));
     assert_eq!(run("routine 6 b1 a"), refused(high));
-    let limit = "the highest throw can be 0 to 35, and not -1\n";
-    assert_eq!(run("routine 3 3 -1"), refused(limit));
 }
 
 #[test]

@@ -139,3 +139,11 @@ pub fn damaged(name: &str) -> String {
          its file needs just one line of throws, ending with a line break\n"
     )
 }
+
+/// Runs an act that has to succeed, and returns its cue sheet and the throws in its diagram.
+pub fn planned(line: &str) -> (String, String) {
+    let (code, text, error) = run(line);
+    assert_eq!((code, error.as_str()), (0, ""));
+    let (cues, diagram) = text.split_once("\n\n").unwrap();
+    (cues.into(), row("throw", diagram))
+}
