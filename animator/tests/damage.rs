@@ -15,6 +15,18 @@ fn a_saved_pattern_is_checked_again_when_it_is_used() {
 }
 
 #[test]
+fn a_name_in_a_saved_file_is_not_followed() {
+    let folder = Folder::empty("name-in-file");
+    folder.save("@a", "3");
+    folder.put("@w", "@a\n");
+    let reason = "character 1 isn't a throw: use 0 to 9, or a to z for 10 to 35\n";
+    let unread = refused(&format!("can't read \"@a\": {reason}"));
+    assert_eq!(folder.run("check @w"), unread);
+    let listed = (1, "@a 3\n".into(), format!("can't use @w: {reason}"));
+    assert_eq!(folder.run("list"), listed);
+}
+
+#[test]
 fn every_command_refuses_a_damaged_file_until_it_is_saved_again() {
     let folder = Folder::empty("damaged");
     let whole = printed("531: 3 balls, highest throw 5\n");

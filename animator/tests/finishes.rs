@@ -26,6 +26,26 @@ ball 3      3-----5---------1-2---3-----7-
 }
 
 #[test]
+fn a_finish_counts_the_beats_of_every_stretch_and_transition() {
+    let line = "act 9 3:1 900:1 504:1 --finish 9";
+    let cues = "\
+A: 3 for 1 beat, from beat 1 (R)
+A to B: throw 57 (leave A before its beat 1, enter B at its beat 1)
+B: 900 for 3 beats, from beat 4 (L)
+B to C: throw 13 (leave B before its beat 1, enter C at its beat 2)
+C: 504 for 5 beats, from beat 9 (R)
+Finish: throw 9 on beat 14 (L), caught on beat 23 (R)
+14 beats in all";
+    assert_eq!(planned(line), (cues.into(), "35790013045049".into()));
+    assert!(run(line)
+        .1
+        .contains("\npattern A + + B B B + + C C C C C !\n"));
+
+    let collision = "the finish on beat 14 would land on beat 16, when another ball is due\n";
+    assert_eq!(run("act 9 3:1 900:1 504:1 --finish 2"), refused(collision));
+}
+
+#[test]
 fn an_even_finish_is_caught_by_the_hand_that_threw_it() {
     let line = "act 8 4:1 71:1 --finish 8";
     let (cues, throws) = planned(line);

@@ -149,6 +149,19 @@ fn a_sign_or_leading_zeros_do_not_put_a_number_out_of_range() {
 }
 
 #[test]
+fn a_refused_limit_is_shown_as_it_was_typed_and_a_finish_as_its_number() {
+    assert_eq!(run("act +036 3 3"), bad_act_limit("+036"));
+    assert_eq!(run("act 35 3 3 --finish +036"), bad_finish("36"));
+    assert_eq!(run("act 35 3 3 --finish -0"), bad_finish("0"));
+    // A finish that's too long for the library has only its text.
+    let long = format!("+0{}", "9".repeat(20));
+    assert_eq!(
+        run(&format!("act 35 3 3 --finish {long}")),
+        bad_finish(&long)
+    );
+}
+
+#[test]
 fn anything_else_still_cannot_be_read_however_it_starts() {
     let mut texts = Vec::from(["", "-", "+", "--1", "+-1", "-b", "٥"].map(String::from));
     for number in large_numbers() {

@@ -2,10 +2,11 @@
 
 use std::time::{Duration, Instant};
 use stet_siteswap::stet::Error::{self, Failed};
+use stet_siteswap::stet::ErrorKind::InvalidArgument;
 use stet_siteswap::{
-    plan_act, plan_finished_act, plan_routine, write_throws, Act, BadFinish, BadRounds,
-    FinishedAct, NoAct, NoRoutine, NotationError, Part, Pattern, PatternParseFailure,
-    PlanFinishedActFailure, Which,
+    check_part_count, part_letter, plan_act, plan_finished_act, plan_routine, write_throws, Act,
+    BadFinish, BadRounds, FinishedAct, NoAct, NoRoutine, NotationError, Part, Pattern,
+    PatternParseFailure, PlanFinishedActFailure, Which,
 };
 
 fn pattern(text: &str) -> Pattern {
@@ -34,6 +35,12 @@ fn a_caller_may_pass_any_limit() {
 #[test]
 fn a_pattern_has_the_throws_that_were_typed() {
     assert_eq!(pattern(" 1 B").throws().unwrap(), [1, 11]);
+}
+
+#[test]
+fn any_number_of_throws_can_be_written_but_none_above_35() {
+    assert_eq!(write_throws(&[]).unwrap(), "");
+    assert_eq!(write_throws(&[36]).unwrap_err().kind, InvalidArgument);
 }
 
 #[test]
@@ -100,6 +107,21 @@ fn an_act_has_its_stretches_transitions_and_throws() {
         .collect();
     assert_eq!(ways, [(0, &[5][..], 2), (2, &[][..], 1)]);
     assert_eq!(written(&act.throws().unwrap()), "3526126131531531");
+}
+
+#[test]
+fn a_part_has_a_letter_from_a_to_z() {
+    assert_eq!(part_letter(0).unwrap(), 'A');
+    assert_eq!(part_letter(25).unwrap(), 'Z');
+    assert_eq!(part_letter(26).unwrap_err().kind, InvalidArgument);
+}
+
+#[test]
+fn the_number_of_parts_can_be_checked_alone() {
+    let refusal = |count| check_part_count(count).unwrap_err().failed();
+    assert!(check_part_count(2).is_ok() && check_part_count(26).is_ok());
+    assert_eq!(refusal(1), Some(NoAct::TooFewParts { count: 1 }));
+    assert_eq!(refusal(27), Some(NoAct::TooManyParts { count: 27 }));
 }
 
 #[test]

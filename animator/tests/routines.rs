@@ -2,7 +2,7 @@
 
 mod common;
 
-use common::{printed, refused, row, run, run_args};
+use common::{planned, printed, refused, row, run, run_args, Folder};
 
 #[test]
 fn draws_a_routine() {
@@ -38,6 +38,17 @@ ball 2    2---3-----2-
 }
 
 #[test]
+fn the_way_out_can_be_longer_than_the_way_in() {
+    let (heading, throws) = planned("routine 3 900 9");
+    let expected = "\
+A is 3, and B is 900.
+Way in:  throw 57 (leave A before its beat 1, enter B at its beat 1)
+Way out: throw 1122 (leave B before its beat 1, enter A at its beat 1)";
+    assert_eq!(heading, expected);
+    assert_eq!(throws, "333579009009001122333");
+}
+
+#[test]
 fn wraps_a_long_diagram() {
     let (code, text, _) = run("routine i z1 z");
     assert_eq!(code, 0);
@@ -56,6 +67,16 @@ fn says_why_there_is_no_routine() {
     let high = "the second pattern has a throw of 11, which is above your limit of 10\n";
     assert_eq!(run("routine 6 b1 10"), refused(high));
     assert_eq!(run("routine 6 b1 a"), refused(high));
+}
+
+#[test]
+fn refuses_the_first_bad_argument() {
+    let folder = Folder::empty("first-bad");
+    let collision = run("check 532");
+    assert_eq!(collision.0, 1);
+    assert_eq!(folder.run("routine 532 @none 99"), collision);
+    let missing = refused("no pattern is saved as @none\n");
+    assert_eq!(folder.run("routine 3 @none 99"), missing);
 }
 
 #[test]

@@ -3,7 +3,14 @@
 
 mod common;
 
-use common::{printed, refused, run, Folder};
+use common::{printed, refused, run, Folder, Outcome};
+use std::fs;
+
+/// The rest of such a message is the system's own.
+fn assert_refusal_begins((code, text, error): Outcome, start: &str) {
+    assert_eq!((code, text.as_str()), (1, ""));
+    assert!(error.starts_with(start), "{error}");
+}
 
 #[test]
 fn keeps_saved_patterns() {
@@ -39,6 +46,22 @@ fn a_refused_save_changes_nothing() {
 }
 
 #[test]
+fn a_bad_pattern_is_refused_before_a_bad_name() {
+    let collision = run("check 532");
+    assert_eq!(collision.0, 1);
+    assert_eq!(Folder::empty("both-bad").run("save Bad 532"), collision);
+}
+
+#[test]
+fn a_pattern_is_listed_as_it_is_written_and_saved_in_its_plain_form() {
+    let folder = Folder::empty("as-written");
+    folder.put("@s", " B 1 \n");
+    assert_eq!(folder.run("list"), printed("@s  B 1\n"));
+    assert_eq!(folder.run("save @t @s"), printed("saved b1 as @t\n"));
+    assert_eq!(fs::read(folder.file_of("@t")).unwrap(), b"b1\n");
+}
+
+#[test]
 fn names_that_look_alike_are_kept_apart() {
     let folder = Folder::empty("alike");
     let long = format!("@{}", "a".repeat(100));
@@ -61,16 +84,29 @@ fn a_save_that_runs_out_of_room_loses_nothing() {
     for name in ["@mine", "@new"] {
         // With this limit on a file's size, the write fails partway, as it would on a full disk.
         let script = r#"trap '' XFSZ; ulimit -f 1; exec "$@""#;
-        let (code, _, error) =
-            folder.run_by_shell(script, &format!("save {name} {}", "3".repeat(5000)));
-        assert_eq!(code, 1);
-        assert!(
-            error.starts_with(&format!("can't save {name}: ")),
-            "{error}"
-        );
+        let line = format!("save {name} {}", "3".repeat(5000));
+        let found = folder.run_by_shell(script, &line);
+        assert_refusal_begins(found, &format!("can't save {name}: "));
         assert_eq!(folder.run("list"), printed("@mine 531\n@other b1\n"));
         assert_eq!(folder.saved_files(), ["@mine", "@other"]);
     }
+}
+
+#[test]
+fn a_folder_is_not_saved_over() {
+    let folder = Folder::empty("over-a-folder");
+    fs::create_dir_all(folder.file_of("@dir")).unwrap();
+    assert_refusal_begins(folder.run("save @dir 3"), "can't save @dir: ");
+    assert_eq!(folder.saved_files(), ["@dir"]);
+}
+
+#[test]
+fn a_plain_file_in_place_of_the_saved_folder_is_reported() {
+    let folder = Folder::empty("no-folder");
+    fs::write(folder.saved_folder(), "").unwrap();
+    assert_refusal_begins(folder.run("list"), "can't list saved-patterns: ");
+    assert_refusal_begins(folder.run("save @a 3"), "can't save @a: ");
+    assert_refusal_begins(folder.run("check @a"), "can't load @a: ");
 }
 
 #[test]

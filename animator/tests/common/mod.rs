@@ -140,7 +140,7 @@ pub fn damaged(name: &str) -> String {
     )
 }
 
-/// Runs an act that has to succeed, and returns its cue sheet and the throws in its diagram.
+/// Runs a routine or an act that has to succeed, and returns its cues and its diagram's throws.
 pub fn planned(line: &str) -> (String, String) {
     let (code, text, error) = run(line);
     assert_eq!((code, error.as_str()), (0, ""));
