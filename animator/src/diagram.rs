@@ -1,9 +1,10 @@
 //! Draws what the library returns as text.
 
+use crate::layout::{hand, Section};
 use crate::Result;
 use std::collections::HashMap;
 use std::fmt;
-use stet_siteswap::{part_letter, write_throws, Act, Collision, FinishedAct, Routine, Unjugglable};
+use stet_siteswap::{write_throws, Collision, Unjugglable};
 
 /// Keeps a diagram within 80 columns.
 const BEATS_PER_LINE: usize = 36;
@@ -47,41 +48,11 @@ fn marks(width: usize, columns: impl Iterator<Item = usize>) -> String {
     String::from_iter(marks)
 }
 
-pub fn routine(routine: &Routine) -> Result<Diagram> {
-    let parts = [
-        "A".repeat(routine.opening.len()),
-        "+".repeat(routine.way_in.throws.len()),
-        "B".repeat(routine.middle.len()),
-        "+".repeat(routine.way_out.throws.len()),
-        "A".repeat(routine.closing.len()),
-    ];
-    Diagram::new(parts.concat(), &routine.throws()?)
-}
-
-pub fn act(act: &Act) -> Result<Diagram> {
-    Diagram::new(parts_of(act)?, &act.throws()?)
-}
-
-pub fn finished_act(finished: &FinishedAct) -> Result<Diagram> {
-    Diagram::new(parts_of(&finished.act)? + "!", &finished.throws()?)
-}
-
-fn parts_of(act: &Act) -> Result<String> {
-    let mut parts = String::new();
-    for (at, stretch) in act.stretches.iter().enumerate() {
-        parts += &part_letter(at)?.to_string().repeat(stretch.len());
-        if let Some(way) = act.transitions.get(at) {
-            parts += &"+".repeat(way.throws.len());
-        }
-    }
-    Ok(parts)
-}
-
 /// A column for each beat, and a row for each ball that's thrown. It's drawn as it's printed, since
 /// the text for a long act wouldn't fit in memory.
 pub struct Diagram {
     /// For each beat, its pattern's letter, a `+` for an extra throw or a `!` for the finish.
-    parts: String,
+    symbols: String,
     digits: String,
     /// The ball that's thrown on each beat. There are at most 35.
     balls: Vec<Option<u8>>,
@@ -91,7 +62,13 @@ pub struct Diagram {
 
 impl Diagram {
     /// Follows each ball from its first throw.
-    fn new(parts: String, throws: &[u8]) -> Result<Self> {
+    pub fn new(sections: &[Section]) -> Result<Self> {
+        let symbols = sections.iter().map(symbols_of).collect();
+        let throws = sections
+            .iter()
+            .map(Section::throws)
+            .collect::<Vec<_>>()
+            .concat();
         let (mut balls, mut firsts) = (vec![None; throws.len()], Vec::new());
         let mut ball_landing_on = HashMap::new();
         for (beat, &height) in throws.iter().enumerate() {
@@ -104,9 +81,9 @@ impl Diagram {
                 balls[beat] = Some(u8::try_from(ball)?);
             }
         }
-        let digits = write_throws(throws)?;
+        let digits = write_throws(&throws)?;
         Ok(Self {
-            parts,
+            symbols,
             digits,
             balls,
             firsts,
@@ -114,22 +91,27 @@ impl Diagram {
     }
 }
 
+fn symbols_of(section: &Section) -> String {
+    let symbol = match *section {
+        Section::Stretch { letter, .. } => letter,
+        Section::Transition { .. } => '+',
+        Section::Finish { .. } => '!',
+    };
+    symbol.to_string().repeat(section.throws().len())
+}
+
 impl fmt::Display for Diagram {
     fn fmt(&self, out: &mut fmt::Formatter) -> fmt::Result {
-        let (parts, digits) = (self.parts.as_bytes(), self.digits.as_bytes());
+        let (symbols, digits) = (self.symbols.as_bytes(), self.digits.as_bytes());
         for start in (0..digits.len()).step_by(BEATS_PER_LINE) {
             let beats = start..digits.len().min(start + BEATS_PER_LINE);
             writeln!(out)?;
             row(
                 out,
                 "pattern",
-                beats.clone().map(|beat| [parts[beat], b' ']),
+                beats.clone().map(|beat| [symbols[beat], b' ']),
             )?;
-            row(
-                out,
-                "hand",
-                beats.clone().map(|beat| [b"RL"[beat % 2], b' ']),
-            )?;
+            row(out, "hand", beats.clone().map(|beat| [hand(beat), b' ']))?;
             row(out, "throw", beats.clone().map(|beat| [digits[beat], b' ']))?;
             for (ball, &first) in (0..).zip(&self.firsts) {
                 let flight = beats.clone().map(|beat| match self.balls[beat] {

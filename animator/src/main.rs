@@ -1,17 +1,20 @@
 //! A small juggling animator, which calls the siteswap library.
 
+mod cues;
 mod diagram;
+mod layout;
 mod output;
 mod saved;
 
+use diagram::Diagram;
 use output::print;
 use std::error::Error;
 use std::fmt::Display;
 use std::io::{self, Write};
 use std::process::ExitCode;
 use stet_siteswap::{
-    check_part_count, part_letter, plan_act, plan_finished_act, plan_routine, stet, write_throws,
-    Act, Part, Pattern, PatternParseFailure, Transition,
+    check_part_count, part_letter, plan_act, plan_finished_act, plan_routine, stet, Part, Pattern,
+    PatternParseFailure,
 };
 
 type Result<T> = std::result::Result<T, Box<dyn Error>>;
@@ -54,18 +57,15 @@ fn fail(message: impl Display, code: u8) -> ExitCode {
 }
 
 fn check(text: &str) -> Result<()> {
-    print(format!("{}\n", summary(&parse(text)?)?))
+    print(cues::pattern(&parse(text)?)?)
 }
 
 fn routine(first: &str, second: &str, limit: &str) -> Result<()> {
     let (first, second) = (parse(first)?, parse(second)?);
     let routine = plan_routine(&first, &second, parse_limit(limit, "")?)?;
-    print(format_args!(
-        "A is {first}, and B is {second}.\nWay in:  {}\nWay out: {}\n{}",
-        directions(&routine.way_in, 'A', 'B')?,
-        directions(&routine.way_out, 'B', 'A')?,
-        diagram::routine(&routine)?,
-    ))
+    let cues = cues::routine(&first, &second, &routine)?;
+    let diagram = Diagram::new(&layout::of_routine(&first, &second, &routine))?;
+    print(format_args!("{cues}{diagram}"))
 }
 
 fn act(limit: &str, args: &[&str]) -> Result<()> {
@@ -82,15 +82,11 @@ fn act(limit: &str, args: &[&str]) -> Result<()> {
         parts.push(part);
     }
     let parts: Vec<&Part> = parts.iter().collect();
-    let (cues, diagram) = match finish {
-        None => {
-            let act = plan_act(&parts, limit)?;
-            (cue_sheet(&patterns, &act, None)?, diagram::act(&act)?)
-        }
+    let (act, finish) = match finish {
+        None => (plan_act(&parts, limit)?, None),
         Some(Ok(finish)) => {
             let finished = plan_finished_act(&parts, limit, finish)?;
-            let cues = cue_sheet(&patterns, &finished.act, Some(finished.finish))?;
-            (cues, diagram::finished_act(&finished)?)
+            (finished.act, Some(finished.finish))
         }
         Some(Err(refusal)) => {
             // Any reason to refuse the act itself comes first.
@@ -98,6 +94,8 @@ fn act(limit: &str, args: &[&str]) -> Result<()> {
             return Err(refusal);
         }
     };
+    let sections = layout::of_act(&patterns, &act, finish)?;
+    let (cues, diagram) = (cues::act(&sections)?, Diagram::new(&sections)?);
     print(format_args!("{cues}{diagram}"))
 }
 
@@ -127,50 +125,6 @@ fn list() -> Result<()> {
     } else {
         Err(problems.join("\n").into())
     }
-}
-
-fn cue_sheet(patterns: &[Pattern], act: &Act, finish: Option<u8>) -> Result<String> {
-    let mut text = String::new();
-    let mut done = 0;
-    for (at, (pattern, stretch)) in patterns.iter().zip(&act.stretches).enumerate() {
-        let (letter, length) = (part_letter(at)?, beats(stretch.len()));
-        let start = beat_and_hand(done);
-        text += &format!("{letter}: {pattern} for {length}, from {start}\n");
-        done += stretch.len();
-        if let Some(way) = act.transitions.get(at) {
-            let next = part_letter(at + 1)?;
-            text += &format!("{letter} to {next}: {}\n", directions(way, letter, next)?);
-            done += way.throws.len();
-        }
-    }
-    if let Some(height) = finish {
-        let (throw, thrown) = (write_throws(&[height])?, beat_and_hand(done));
-        let caught = beat_and_hand(done + usize::from(height));
-        text += &format!("Finish: throw {throw} on {thrown}, caught on {caught}\n");
-        done += 1;
-    }
-    Ok(format!("{text}{} in all\n", beats(done)))
-}
-
-/// Names a beat that's counted from 0, as in "beat 1 (R)".
-fn beat_and_hand(beat: usize) -> String {
-    format!("beat {} ({})", beat + 1, ['R', 'L'][beat % 2])
-}
-
-fn beats(count: usize) -> String {
-    format!("{count} {}", if count == 1 { "beat" } else { "beats" })
-}
-
-fn directions(way: &Transition, from: char, to: char) -> Result<String> {
-    let (exit, entry) = (way.exit + 1, way.entry + 1);
-    let throws = if way.throws.is_empty() {
-        "no extra throws".to_string()
-    } else {
-        format!("throw {}", write_throws(&way.throws)?)
-    };
-    Ok(format!(
-        "{throws} (leave {from} before its beat {exit}, enter {to} at its beat {entry})"
-    ))
 }
 
 /// Reads a whole number, or a throw's letter such as b for 11. It's `None` if it's too long for an
@@ -209,15 +163,6 @@ fn split_finish<'a>(args: &'a [&'a str]) -> (&'a [&'a str], Option<Result<i64>>)
         [parts @ .., "--finish"] => (parts, Some(Err("--finish needs a throw after it".into()))),
         parts => (parts, None),
     }
-}
-
-fn summary(pattern: &Pattern) -> Result<String> {
-    let balls = pattern.balls()?;
-    let noun = if balls == 1 { "ball" } else { "balls" };
-    let highest = pattern.highest_throw()?;
-    Ok(format!(
-        "{pattern}: {balls} {noun}, highest throw {highest}"
-    ))
 }
 
 /// Reads a pattern or a saved name, and the count after it if there's a colon.
