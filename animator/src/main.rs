@@ -4,6 +4,7 @@ mod cues;
 mod diagram;
 mod layout;
 mod output;
+mod patterns;
 mod saved;
 
 use diagram::Diagram;
@@ -13,11 +14,10 @@ use std::fmt::Display;
 use std::io::{self, Write};
 use std::process::ExitCode;
 use stet_siteswap::{
-    check_part_count, part_letter, plan_act, plan_finished_act, plan_routine, stet, Part, Pattern,
-    PatternParseFailure,
+    check_part_count, part_letter, plan_act, plan_finished_act, plan_routine, Part, Pattern,
 };
 
-type Result<T> = std::result::Result<T, Box<dyn Error>>;
+type Result<T, E = Box<dyn Error>> = std::result::Result<T, E>;
 
 const USAGE: &str = "\
 usage: animator check PATTERN
@@ -57,11 +57,11 @@ fn fail(message: impl Display, code: u8) -> ExitCode {
 }
 
 fn check(text: &str) -> Result<()> {
-    print(cues::pattern(&parse(text)?)?)
+    print(cues::pattern(&patterns::find(text)?)?)
 }
 
 fn routine(first: &str, second: &str, limit: &str) -> Result<()> {
-    let (first, second) = (parse(first)?, parse(second)?);
+    let (first, second) = (patterns::find(first)?, patterns::find(second)?);
     let routine = plan_routine(&first, &second, parse_limit(limit, "")?)?;
     let cues = cues::routine(&first, &second, &routine)?;
     let diagram = Diagram::new(&layout::of_routine(&first, &second, &routine))?;
@@ -100,7 +100,7 @@ fn act(limit: &str, args: &[&str]) -> Result<()> {
 }
 
 fn save(name: &str, text: &str) -> Result<()> {
-    let pattern = parse(text)?;
+    let pattern = patterns::find(text)?;
     saved::save(name, &pattern.text()?)?;
     print(format!("saved {pattern} as {name}\n"))
 }
@@ -109,12 +109,9 @@ fn save(name: &str, text: &str) -> Result<()> {
 fn list() -> Result<()> {
     let (mut lines, mut problems) = (String::new(), Vec::new());
     for name in saved::names()? {
-        match saved::load(&name) {
-            Ok(text) => match Pattern::parse(&text) {
-                Ok(_) => lines += &format!("{name} {text}\n"),
-                Err(error) => problems.push(format!("can't use {name}: {error}")),
-            },
-            Err(error) => problems.push(error.to_string()),
+        match patterns::load(&name) {
+            Ok(usable) => lines += &format!("{name} {}\n", usable.text),
+            Err(unusable) => problems.push(unusable.in_one_line(&name)),
         }
     }
     if let Err(error) = print(lines) {
@@ -171,8 +168,8 @@ fn parse_part(text: &str) -> Result<(Pattern, Part)> {
         return Err("--finish and its throw have to be the last two arguments".into());
     }
     let (pattern, rounds) = match text.split_once(':') {
-        Some((pattern, count)) => (parse(pattern)?, Some(parse_rounds(count)?)),
-        None => (parse(text)?, None),
+        Some((pattern, count)) => (patterns::find(pattern)?, Some(parse_rounds(count)?)),
+        None => (patterns::find(text)?, None),
     };
     let part = Part::new(&pattern, rounds)?;
     Ok((pattern, part))
@@ -183,20 +180,5 @@ fn parse_rounds(text: &str) -> Result<i64> {
     match text.parse() {
         Ok(rounds) if text.bytes().all(|byte| byte.is_ascii_digit()) => Ok(rounds),
         _ => Err(format!("can't read {text:?} as its rounds: use a number from 1 to 999").into()),
-    }
-}
-
-fn parse(text: &str) -> Result<Pattern> {
-    let text = if saved::is_name(text) {
-        saved::load(text)?
-    } else {
-        text.to_string()
-    };
-    match Pattern::parse(&text) {
-        Ok(pattern) => Ok(pattern),
-        Err(stet::Error::Failed(PatternParseFailure::Unjugglable(problem))) => {
-            Err(diagram::collisions(&problem)?.into())
-        }
-        Err(error) => Err(format!("can't read {text:?}: {error}").into()),
     }
 }
