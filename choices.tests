@@ -1,16 +1,11 @@
 import random
+import ./inputs { parts_of, read_parts }
 import ./model { Turn, numbers }
 import ./siteswap
 
 // Plans an act such as "3:2 531", and puts a bar between its stretches and its transitions.
-fn written(typed: Str) -> Text {
-  var parts = List<Part>()
-  for word in typed.words() {
-    (text, count) = word.cut(':')
-    parts.push(Part.new(Pattern.parse(text), count?.to_int()))
-  }
-
-  planned = siteswap.plan_act(parts, limit: 35)
+fn act_in_bars(typed: Str) -> Text {
+  planned = siteswap.plan_act(read_parts(typed), limit: 35)
   var pieces: List<Text> = [notation.write_throws(planned.stretches[0])]
   for at, way in planned.transitions {
     pieces.push(notation.write_throws(way.throws))
@@ -21,31 +16,25 @@ fn written(typed: Str) -> Text {
 }
 
 test "from the cascade into the shower and back" {
-  expect written("3:4 51:3 3:4") == "3333|4|515151|2|3333"
+  expect act_in_bars("3:4 51:3 3:4") == "3333|4|515151|2|3333"
 }
 
 test "a count is used as it is, and a part without one throws every ball" {
-  expect written("3:2 531:1 3:2") == "33||531||33"
-  expect written("3:2 531 3") == "33||531531||333"
+  expect act_in_bars("3:2 531:1 3:2") == "33||531||33"
+  expect act_in_bars("3:2 531 3") == "33||531531||333"
 }
 
 test "a transition that a routine wouldn't take can save beats later" {
   expect transition.shortest(Pattern.parse("3"), Pattern.parse("612")).throws == [4]
-  expect written("3:1 612:2 531:2") == "3|5|261261||31531531"
-  expect written("3:2 7131:2 60:2 441:1") == "33|6|317131713||6060|1|41441"
+  expect act_in_bars("3:1 612:2 531:2") == "3|5|261261||31531531"
+  expect act_in_bars("3:2 7131:2 60:2 441:1") == "33|6|317131713||6060|1|41441"
 }
 
-test "an act doesn't lead back to its start" { expect written("4:1 71:1") == "4|56|71" }
+test "an act doesn't lead back to its start" { expect act_in_bars("4:1 71:1") == "4|56|71" }
 
 test "the earliest exit wins a tie, and then the earliest entry" {
-  parts = ["33", "33", "33"].map(text => Part.new(Pattern.parse(text), 1))
+  parts = read_parts("33:1 33:1 33:1")
   expect best_transitions(parts) == List.filled(2, Transition { exit: 0, throws: [], entry: 0 })
-}
-
-fn parts_of(turns: [Turn]) -> List<Part> {
-  turns.map(((throws, rounds)) => {
-    Part.new(Pattern.of(throws.map(height => Height(height))), rounds)
-  })
 }
 
 // Returns whether any transition isn't the one that a routine would take.

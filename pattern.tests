@@ -1,3 +1,4 @@
+import ./inputs { pattern_of }
 import ./model
 
 test "a pattern knows its balls and its highest throw" {
@@ -30,7 +31,7 @@ test "a pattern and a refusal both have the throws as they were typed" {
 }
 
 fn expect_as_in_model(throws: [Int]) {
-  pattern = Pattern.of(throws.map(height => Height(height))) catch _ {
+  pattern = pattern_of(throws) catch _ {
     expect not model.can_juggle(throws)
     return
   }

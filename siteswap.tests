@@ -1,31 +1,33 @@
 import random
+import ./inputs { Period, parts_of, pattern_of, read_parts }
 import ./model { numbers }
 
 fn plan(first: Str, second: Str, limit: Int) -> Routine {
   plan_routine(Pattern.parse(first), Pattern.parse(second), limit)
 }
 
-fn written(routine: Routine) -> Text {
-  parts = [
+// Puts a bar between its stretches and its transitions.
+fn routine_in_bars(routine: Routine) -> Text {
+  pieces = [
     routine.opening,
     routine.way_in.throws,
     routine.middle,
     routine.way_out.throws,
     routine.closing,
   ]
-  parts.map(part => notation.write_throws(part)).join("|")
+  pieces.map(piece => notation.write_throws(piece)).join("|")
 }
 
 test "from the cascade into the shower and back" {
   routine = plan("3", "51", limit: 5)
-  expect written(routine) == "333|4|515151|2|333"
+  expect routine_in_bars(routine) == "333|4|515151|2|333"
   expect notation.write_throws(routine.throws()) == "33345151512333"
 }
 
 test "patterns that connect are joined where they meet" {
-  expect written(plan("3", "414", limit: 4)) == "333||441441||333"
-  expect written(plan("441", "51", limit: 5)) == "4414||515151||41441"
-  expect written(plan("0", "0", limit: 0)) == "0||0||0"
+  expect routine_in_bars(plan("3", "414", limit: 4)) == "333||441441||333"
+  expect routine_in_bars(plan("441", "51", limit: 5)) == "4414||515151||41441"
+  expect routine_in_bars(plan("0", "0", limit: 0)) == "0||0||0"
 }
 
 test "different ball counts are explained, before any limit" {
@@ -57,38 +59,30 @@ test "a higher limit changes nothing" {
   expect plan("5", "91", limit: each(10, 36, Int.max_value())) == plan("5", "91", limit: 9)
 }
 
-type Period = Int where 1 <= it <= 8
-
 test "a juggler can keep up any routine, at the lowest limit that its patterns allow" (
   balls: Height,
   periods: (Period, Period),
   swaps: (List<u8>, List<u8>),
 ) {
-  first = model.swapped(balls, periods.0, swaps.0).map(height => Height(height))
-  second = model.swapped(balls, periods.1, swaps.1).map(height => Height(height))
-  limit = Int((first + second).max() else panic("the patterns have throws"))
-  routine = plan_routine(Pattern.of(first), Pattern.of(second), limit)
+  first = model.swapped(balls, periods.0, swaps.0)
+  second = model.swapped(balls, periods.1, swaps.1)
+  limit = (first + second).max() else panic("the patterns have throws")
+  routine = plan_routine(pattern_of(first), pattern_of(second), limit)
   throws = routine.throws()
 
-  air = model.air_before(numbers(first), 0)
+  air = model.air_before(first, 0)
   expect model.throw_all(air, numbers(throws)) == air
   expect throws.all(height => height <= limit)
   expect Pattern.of(throws).balls() == balls
 
   // Every ball that's in the air as a stretch begins comes down during it.
   expect air.all(beat => beat < routine.opening.size)
-  expect model.air_before(numbers(second), routine.way_in.entry)
-    .all(beat => beat < routine.middle.size)
-  expect model.air_before(numbers(first), routine.way_out.entry)
-    .all(beat => beat < routine.closing.size)
-}
-
-fn act_of(texts: [Str], limit: Int, rounds: Int? = none) -> Act {
-  plan_act(texts.map(text => Part.new(Pattern.parse(text), rounds)), limit)
+  expect model.air_before(second, routine.way_in.entry).all(beat => beat < routine.middle.size)
+  expect model.air_before(first, routine.way_out.entry).all(beat => beat < routine.closing.size)
 }
 
 test "an act has each part's throws, each transition and all the throws" {
-  planned = act_of(["4", "71"], limit: each(7, 8, Int.max_value()), rounds: 1)
+  planned = plan_act(read_parts("4:1 71:1"), limit: each(7, 8, Int.max_value()))
   expect planned.stretches == [[4], [7, 1]]
   expect planned.transitions == [Transition { exit: 0, throws: [5, 6], entry: 0 }]
   expect planned.throws() == [4, 5, 6, 7, 1]
@@ -96,25 +90,26 @@ test "an act has each part's throws, each transition and all the throws" {
 
 test "an act has 2 to 26 parts" {
   count = each(0..=30)
-  texts = List.filled(count, "3"[..])
+  parts = read_parts("3 ".repeat(count))
   if count < 2 {
-    expect act_of(texts, limit: 3) fails :too_few_parts(given) and given == count
+    expect plan_act(parts, limit: 3) fails :too_few_parts(given) and given == count
   } else if count > 26 {
-    expect act_of(texts, limit: 3) fails :too_many_parts(given) and given == count
+    expect plan_act(parts, limit: 3) fails :too_many_parts(given) and given == count
   } else {
-    expect act_of(texts, limit: 3, rounds: 999).throws() == List.filled(999 * count, Height(3))
+    expect plan_act(read_parts("3:999 ".repeat(count)), limit: 3).throws()
+      == List.filled(999 * count, Height(3))
   }
 }
 
 test "the first part with other balls than A's is named, before any limit" {
-  expect act_of(["3", "900", "71", "5"], limit: each(2, 5, 9)) fails :different_balls(2, 4, 3)
-  expect act_of(["4", "3", "3"], limit: 5) fails :different_balls(1, 3, 4)
+  expect plan_act(read_parts("3 900 71 5"), limit: each(2, 5, 9)) fails :different_balls(2, 4, 3)
+  expect plan_act(read_parts("4 3 3"), limit: 5) fails :different_balls(1, 3, 4)
 }
 
 test "the first part above the limit is named, with its highest throw" {
-  expect act_of(["3", "900", "612"], limit: 5) fails :too_high(1, 9, 5)
-  expect act_of(["3", "40056", "900"], limit: 3) fails :too_high(1, 6, 3)
-  expect act_of(["0", "0"], limit: -1) fails :too_high(0, 0, -1)
+  expect plan_act(read_parts("3 900 612"), limit: 5) fails :too_high(1, 9, 5)
+  expect plan_act(read_parts("3 40056 900"), limit: 3) fails :too_high(1, 6, 3)
+  expect plan_act(read_parts("0 0"), limit: -1) fails :too_high(0, 0, -1)
 }
 
 test "a refused act says why, and names its parts by their letters" {
@@ -125,52 +120,51 @@ test "a refused act says why, and names its parts by their letters" {
   expect "{NoAct.too_high(0, 11, 9)}" == "part A has a throw of 11, which is above your limit of 9"
 }
 
-// Plans one round of each pattern, and then the finish.
-fn finished(texts: [Str], limit: Int, finish: Int) -> FinishedAct {
-  plan_finished_act(texts.map(text => Part.new(Pattern.parse(text), 1)), limit, finish)
+fn finished(typed: Str, limit: Int, finish: Int) -> FinishedAct {
+  plan_finished_act(read_parts(typed), limit, finish)
 }
 
 test "a finish is one more throw, after the act that she'd get without it" {
-  planned = finished(["4", "71"], limit: 8, finish: 8)
-  expect planned == FinishedAct { act: act_of(["4", "71"], limit: 8, rounds: 1), finish: 8 }
+  planned = finished("4:1 71:1", limit: 8, finish: 8)
+  expect planned == FinishedAct { act: plan_act(read_parts("4:1 71:1"), limit: 8), finish: 8 }
   expect planned.throws() == [4, 5, 6, 7, 1, 8]
 }
 
 test "a finish is 1 to 35, whatever the limit" {
-  expect finished(["1", "1"], limit: 40, finish: 1).throws() == [1, 1, 1]
-  expect finished(["z", "z"], limit: 40, finish: 35).throws() == [35, 35, 35]
+  expect finished("1:1 1:1", limit: 40, finish: 1).throws() == [1, 1, 1]
+  expect finished("z:1 z:1", limit: 40, finish: 35).throws() == [35, 35, 35]
   bad = each(0, -1, 36, 256 + 5, Int.min_value(), Int.max_value())
-  expect finished(["3", "531"], limit: each(5, 40), finish: bad) fails BadFinish(
+  expect finished("3:1 531:1", limit: each(5, 40), finish: bad) fails BadFinish(
     :out_of_range(height)
   ) and height == bad
 }
 
 test "a finish above the limit is refused, before it's tried" {
-  expect finished(["3", each("3", "06")], limit: 6, finish: 7) fails BadFinish(:too_high(7, 6))
+  expect finished(each("3:1 3:1", "3:1 06:1"), limit: 6, finish: 7) fails BadFinish(:too_high(7, 6))
 }
 
 test "a finish needs a ball to throw" {
-  expect finished(["0", "0"], limit: 5, finish: 5) fails BadFinish(:empty_hand(2))
-  expect finished(["06", "06"], limit: 6, finish: each(1, 6)) fails BadFinish(:empty_hand(4))
+  expect finished("0:1 0:1", limit: 5, finish: 5) fails BadFinish(:empty_hand(2))
+  expect finished("06:1 06:1", limit: 6, finish: each(1, 6)) fails BadFinish(:empty_hand(4))
 }
 
 test "a finish can land between other balls, but not with one" {
   // The shower's balls are due 1, 3 and 5 beats after the finish is thrown.
   free = each(2, 4, 6)
-  expect finished(["4", "71"], limit: 7, finish: free).throws() == [4, 5, 6, 7, 1, Height(free)]
-  expect finished(["4", "71"], limit: 7, finish: free - 1) fails BadFinish(:collision(5, landing))
+  expect finished("4:1 71:1", limit: 7, finish: free).throws() == [4, 5, 6, 7, 1, Height(free)]
+  expect finished("4:1 71:1", limit: 7, finish: free - 1) fails BadFinish(:collision(5, landing))
     and landing == 5 + free - 1
 }
 
 test "a ball that the act hasn't thrown yet still has its beat" {
-  expect finished(["5", "5"], limit: 5, finish: 1) fails BadFinish(:collision(2, 3))
+  expect finished("5:1 5:1", limit: 5, finish: 1) fails BadFinish(:collision(2, 3))
 }
 
 test "a refused act comes before a bad finish" {
   finish = each(0, 1, 5, 9)
-  expect finished(["3"], limit: 5, finish) fails NoAct(:too_few_parts(1))
-  expect finished(["3", "71"], limit: 5, finish) fails NoAct(:different_balls(1, 4, 3))
-  expect finished(["3", "900"], limit: 5, finish) fails NoAct(:too_high(1, 9, 5))
+  expect finished("3:1", limit: 5, finish) fails NoAct(:too_few_parts(1))
+  expect finished("3:1 71:1", limit: 5, finish) fails NoAct(:different_balls(1, 4, 3))
+  expect finished("3:1 900:1", limit: 5, finish) fails NoAct(:too_high(1, 9, 5))
 }
 
 test "a refused finish says why, and counts beats from 1" {
@@ -190,7 +184,7 @@ test "she gets just the finishes that a juggler can throw within her limit" {
       (model.shuffled(edit rng, balls, period: 1 + rng.below(5), highest), 1 + rng.below(2))
     })
 
-    parts = turns.map(((own, rounds)) => Part.new(Pattern.of(own.map(it => Height(it))), rounds))
+    parts = parts_of(turns)
     (_, before) = model.best_act(turns, limit: highest)
     air = model.air_before(turns[0].0, 0)
     for finish in 0..=highest + 1 {

@@ -1,4 +1,5 @@
 import random
+import ./inputs { Period, pattern_of }
 import ./model { numbers }
 
 type DifferentBalls {}
@@ -9,8 +10,6 @@ fn between(from: Str, to: Str) -> Transition {
   if first.balls() != second.balls() { fail DifferentBalls {} }
   shortest(first, second)
 }
-
-fn pattern_of(throws: [Int]) -> Pattern { Pattern.of(throws.map(height => Height(height))) }
 
 test "a 4 leads from the cascade into the shower, and a 2 leads back" {
   expect between("3", "51") == Transition { exit: 0, throws: [4], entry: 0 }
@@ -70,8 +69,6 @@ test "it does between patterns of 5 to 12 throws too" {
   // Long patterns often connect, so make sure that some of these needed a real search.
   expect found.any(way => way.throws.size >= 2 and way.exit >= 3 and way.entry >= 3)
 }
-
-type Period = Int where 1 <= it <= 8
 
 test "any two patterns with as many balls are joined" (
   balls: Height,
