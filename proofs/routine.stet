@@ -1,8 +1,8 @@
-// Why the parts of a routine can be juggled one after another.
+// Why a routine can be juggled, and why patterns that already connect get no extra throws.
 
-part of siteswap
+part of routine
 
-proof fn parts_form_a_loop(start: Catches, routine: Routine) {
+proof fn routine_is_jugglable(start: Catches, routine: Routine) {
   require after_throws(start, routine.opening) is some(a)
     and after_throws(a, routine.way_in.throws) is some(b)
     and after_throws(b, routine.middle) is some(c)
