@@ -1,11 +1,10 @@
 import random
 import ./inputs { parts_of, read_parts }
 import ./model { Turn, numbers }
-import ./siteswap
 
 // Plans an act such as "3:2 531", and puts a bar between its stretches and its transitions.
 fn act_in_bars(typed: Str) -> Text {
-  planned = siteswap.plan_act(read_parts(typed), limit: 35)
+  planned = act.plan_act(read_parts(typed), limit: 35)
   var pieces: List<Text> = [notation.write_throws(planned.stretches[0])]
   for at, way in planned.transitions {
     pieces.push(notation.write_throws(way.throws))

@@ -215,6 +215,12 @@ fn a_refused_finish_has_its_details() {
 }
 
 #[test]
+fn a_bad_finish_sorts_before_a_refused_act() {
+    let refusal = |texts| finished(texts, 0).unwrap_err().failed().unwrap();
+    assert!(refusal(["3", "3"]) < refusal(["3", "71"]));
+}
+
+#[test]
 fn plans_26_patterns_of_100_throws_in_under_a_second() {
     // The first two are 16 throws apart, and the others meet on every beat.
     for (even, odd) in [
