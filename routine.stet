@@ -45,25 +45,20 @@ NoRoutine is Shown {
 // Plans a routine from one pattern into another and back, with the fewest extra throws each way and
 // no throw above `limit`.
 export fn plan_routine(first: Pattern, second: Pattern, limit: Int) -> Routine fails NoRoutine {
-  // She gets a routine unless there's a true reason why not.
+  // She gets a routine unless there's a true reason why not, and is told of the first. For a
+  // pattern that's too high, she's told the least limit that would allow it.
   claim never panics
   claim terminates
-  claim fails
-    == (first.balls() != second.balls()
-      or first.heights.any(height => height > limit)
-      or second.heights.any(height => height > limit))
   claim if first.balls() != second.balls() {
     fails :different_balls(a, b) and a == first.balls() and b == second.balls()
-  }
-
-  claim if fails :different_balls(_, _) { first.balls() != second.balls() }
-
-  // She's told of the first pattern that's too high, and the least limit that would allow it.
-  claim if fails :too_high(which, height, allowed) {
-    height > limit
+  } else if first.heights.any(own => own > limit) {
+    fails :too_high(:first, height, allowed) and height == first.heights.max() and allowed == limit
+  } else if second.heights.any(own => own > limit) {
+    fails :too_high(:second, height, allowed)
+      and height == second.heights.max()
       and allowed == limit
-      and (which == :first) == first.heights.any(own => own > limit)
-      and height == (if which == :first { first.heights.max() } else { second.heights.max() })
+  } else {
+    succeeds
   }
 
   // It can be juggled, within her limit.
