@@ -70,6 +70,22 @@ export fn check_part_count(count: Size) fails NoAct {
   if count > 26 { fail :too_many_parts(count) }
 }
 
+// Refuses the parts as `plan_act` would, without planning anything.
+export fn check_act(parts: [Part], limit: Int) fails NoAct {
+  claim never panics
+  claim terminates
+
+  check_part_count(parts.size)
+  balls = parts[0].pattern.balls()
+  if parts.find_where(other => other.pattern.balls() != balls) is some(at) {
+    fail :different_balls(at, parts[at].pattern.balls(), balls)
+  }
+
+  if parts.find_where(other => other.pattern.highest_throw() > limit) is some(at) {
+    fail :too_high(at, parts[at].pattern.highest_throw(), limit)
+  }
+}
+
 // The first stretch is thrown, then the first transition, then the second stretch, and so on.
 pub data Act {
   // Each part's own throws, from its entry up to its exit.
@@ -117,6 +133,13 @@ export fn plan_act(parts: [Part], limit: Int) -> Act fails NoAct {
     succeeds
   }
 
+  // A caller that asks `check_act` first gets the same refusal, or none.
+  claim if check_act(parts, limit) fails reason {
+    fails given and given == reason
+  } else {
+    succeeds
+  }
+
   // It can be juggled from the first pattern's first beat to the last's, within her limit.
   claim if succeeds {
     after_throws(parts[0].pattern.states[0], result.throws())
@@ -146,16 +169,7 @@ export fn plan_act(parts: [Part], limit: Int) -> Act fails NoAct {
     }
   }
 
-  check_part_count(parts.size)
-  balls = parts[0].pattern.balls()
-  if parts.find_where(other => other.pattern.balls() != balls) is some(at) {
-    fail :different_balls(at, parts[at].pattern.balls(), balls)
-  }
-
-  if parts.find_where(other => other.pattern.highest_throw() > limit) is some(at) {
-    fail :too_high(at, parts[at].pattern.highest_throw(), limit)
-  }
-
+  check_act(parts, limit)
   planned = Act.of(parts, choices.best_transitions(parts))
   proof can_be_juggled(parts, planned)
   proof stays_within(planned, limit, parts.size)

@@ -52,6 +52,13 @@ test "the first part above the limit is named, with its highest throw" {
   expect plan_act(read_parts("0 0"), limit: -1) fails :too_high(0, 0, -1)
 }
 
+test "parts can be checked without being planned" {
+  check_act(read_parts("3 900"), limit: 9)
+  expect check_act(read_parts("900"), limit: 5) fails :too_few_parts(1)
+  expect check_act(read_parts("3 900 71"), limit: 5) fails :different_balls(2, 4, 3)
+  expect check_act(read_parts("3 900"), limit: 5) fails :too_high(1, 9, 5)
+}
+
 test "a refused act says why, and names its parts by their letters" {
   expect "{NoAct.too_few_parts(1)}" == "an act needs at least 2 parts, and this has 1"
   expect "{NoAct.too_many_parts(27)}" == "an act can have at most 26 parts, and this has 27"

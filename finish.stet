@@ -30,7 +30,7 @@ pub type BadFinish =
 BadFinish is Shown {
   fn text(self) -> Text {
     match self {
-      :out_of_range(height) => "a finish can be a throw of 1 to 35, and not {height}"
+      :out_of_range(height) => finish_out_of_range("{height}")
       :too_high(height, limit) =>
         "the finish is a throw of {height}, which is above your limit of {limit}"
       :empty_hand(beat) => "the finish needs a ball, but your hand is empty on beat {beat + 1}"
@@ -38,6 +38,11 @@ BadFinish is Shown {
         "the finish on beat {beat + 1} would land on beat {landing + 1}, when another ball is due"
     }
   }
+}
+
+// The sentence for `out_of_range`, which a caller can also give for a number too long for an Int.
+export fn finish_out_of_range(number: Str) -> Text {
+  "a finish can be a throw of 1 to 35, and not {number}"
 }
 
 // Plans the act that `plan_act` would, and ends it with a throw of `finish`. If that throw can't be

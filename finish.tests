@@ -51,6 +51,7 @@ test "a refused act comes before a bad finish" {
 
 test "a refused finish says why, and counts beats from 1" {
   expect "{BadFinish.out_of_range(36)}" == "a finish can be a throw of 1 to 35, and not 36"
+  expect finish_out_of_range("+036") == "a finish can be a throw of 1 to 35, and not +036"
   expect "{BadFinish.too_high(11, 9)}"
     == "the finish is a throw of 11, which is above your limit of 9"
   expect "{BadFinish.empty_hand(4)}" == "the finish needs a ball, but your hand is empty on beat 5"
