@@ -6,7 +6,7 @@ import ./catches { Catches, after_throws, one_after_another }
 import ./collisions { is_jugglable }
 import ./notation { Height }
 import ./pattern { Pattern, is_stretch, loop_is_jugglable }
-import ./transition { Transition, is_shortest, wins_ties }
+import ./transition { Transition, is_shortest, is_first_of_its_length }
 
 // One pattern, another, and the first again. Its fields are in the order they're thrown.
 pub data Routine {
@@ -78,7 +78,8 @@ export fn plan_routine(first: Pattern, second: Pattern, limit: Int) -> Routine f
 
   // Only one transition wins every tie, so neither depends on the limit or on the other.
   claim if succeeds {
-    wins_ties(first, result.way_in, second) and wins_ties(second, result.way_out, first)
+    is_first_of_its_length(first, result.way_in, second)
+      and is_first_of_its_length(second, result.way_out, first)
   }
 
   // The rest of it is her two patterns.

@@ -28,20 +28,16 @@ pub spec fn joins(from: Pattern, exit: Int, throws: [Height], to: Pattern, entry
     and after_throws(from.states[exit], throws) == to.states[entry]
 }
 
-// The way joins the patterns, and no fewer throws do, of any height and between any of their beats.
-pub spec fn is_shortest(from: Pattern, way: Transition, to: Pattern) -> Bool {
-  joins(from, way.exit, way.throws, to, way.entry) and every other: Transition {
-    if joins(from, other.exit, other.throws, to, other.entry) {
-      other.throws.size >= way.throws.size
-    }
-  }
-}
-
-// No fewer than `count` throws join the patterns.
+// No fewer than `count` throws join the patterns, at any height and between any of their beats.
 pub spec fn is_fewest(from: Pattern, to: Pattern, count: Int) -> Bool {
   every other: Transition {
     if joins(from, other.exit, other.throws, to, other.entry) { other.throws.size >= count }
   }
+}
+
+// The way joins the patterns, and no fewer throws do.
+pub spec fn is_shortest(from: Pattern, way: Transition, to: Pattern) -> Bool {
+  joins(from, way.exit, way.throws, to, way.entry) and is_fewest(from, to, way.throws.size)
 }
 
 // Where the two first differ, `throws` has the lower throw.
@@ -62,8 +58,8 @@ pub spec fn wins_tie(way: Transition, other: Transition) -> Bool {
   }
 }
 
-// It wins against every way of its length.
-pub spec fn wins_ties(from: Pattern, way: Transition, to: Pattern) -> Bool {
+// It wins the tie with every way of its length.
+pub spec fn is_first_of_its_length(from: Pattern, way: Transition, to: Pattern) -> Bool {
   every other: Transition {
     if joins(from, other.exit, other.throws, to, other.entry)
         and other.throws.size == way.throws.size {
@@ -81,15 +77,15 @@ pub spec fn is_lowest(from: Pattern, way: Transition, to: Pattern) -> Bool {
   }
 }
 
+// Tries each length, and each exit and entry in order, so the first way that fits wins every tie.
 pub fn shortest(from: Pattern, to: Pattern) -> Transition {
   proved require from.balls() == to.balls()
   claim never panics
   claim terminates
   claim is_shortest(from, result, to) and result.throws.size <= 35
-  claim wins_ties(from, result, to)
+  claim is_first_of_its_length(from, result, to)
   claim every height in result.throws { height <= max(from.highest_throw(), to.highest_throw()) }
 
-  spec highest = max(from.highest_throw(), to.highest_throw())
   for count in 0..36 {
     invariant every fewer in 0..count { is_out_of_reach(from.states, to.states, fewer) }
 
@@ -101,9 +97,7 @@ pub fn shortest(from: Pattern, to: Pattern) -> Transition {
 
         if can_reach(start, goal, count) {
           proof needs_at_least(from, to, count)
-          proof lands_within(from, exit, highest)
-          proof lands_within(to, entry, highest)
-          way = Transition { exit, throws: bridge(start, goal, count), entry }
+          way = join(from, exit, to, entry, count)
           proof first_found_wins(from, way, to)
           return way
         }

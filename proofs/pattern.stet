@@ -137,7 +137,7 @@ proof fn ball_stays_due(throws: [Height], states: [Catches], thrown: Int, elapse
   if elapsed > 1 { ball_stays_due(throws, states, thrown, elapsed - 1) }
 }
 
-proof fn land_apart(throws: [Height], states: [Catches], earlier: Int, later: Int) {
+proof fn cycle_has_no_collision(throws: [Height], states: [Catches], earlier: Int, later: Int) {
   require throws.size > 0, is_cycle(throws, states), earlier < later
   claim earlier + throw_on(throws, earlier) != later + throw_on(throws, later)
 
@@ -168,8 +168,8 @@ proof fn landings_differ(throws: [Height], states: [Catches], i: Int, j: Int) {
     rounds_before(i + throws[i], throws.size) - rounds_before(j + throws[j], throws.size)
   spec other = j + rounds * throws.size
   place_repeats(j, rounds, throws.size)
-  if i < other { land_apart(throws, states, i, other) }
-  if other < i { land_apart(throws, states, other, i) }
+  if i < other { cycle_has_no_collision(throws, states, i, other) }
+  if other < i { cycle_has_no_collision(throws, states, other, i) }
 }
 
 proof fn each_throw_is_made(start: Catches, throws: [Height]) {

@@ -49,22 +49,16 @@ proof fn first_found_wins(from: Pattern, way: Transition, to: Pattern) {
     not can_reach(from.states[way.exit], to.states[entry], way.throws.size)
   }
 
-  require stays_lowest(from.states[way.exit], way.throws, to.states[way.entry], way.throws.size)
-  claim wins_ties(from, way, to)
+  require is_lowest(from, way, to)
+  claim is_first_of_its_length(from, way, to)
 
   prove every other: Transition {
     if joins(from, other.exit, other.throws, to, other.entry)
         and other.throws.size == way.throws.size {
       can_reach(from.states[other.exit], to.states[other.entry], way.throws.size)
-        and (if way.exit == other.exit and way.entry == other.entry {
-          is_lower_first(way.throws, other.throws)
-        })
     }
   } by {
     balls_stay_in_the_air(from.states[other.exit], other.throws)
-    if way.exit == other.exit and way.entry == other.entry {
-      no_way_is_lower(from.states[way.exit], way.throws, other.throws, to.states[way.entry])
-    }
   }
 }
 

@@ -36,7 +36,9 @@ pub proof fn shortest_can_join(
 
 proof fn needs_at_least(from: Pattern, to: Pattern, count: Beats) {
   require every fewer in 0..count { is_out_of_reach(from.states, to.states, fewer) }
-  claim every other: Transition {
+  claim is_fewest(from, to, count)
+
+  prove every other: Transition {
     if joins(from, other.exit, other.throws, to, other.entry) { other.throws.size >= count }
   } by {
     if other.throws.size < count { balls_stay_in_the_air(from.states[other.exit], other.throws) }
