@@ -39,7 +39,7 @@ pub fn best_transitions(parts: [Part]) -> List<Transition> {
   tables = choices_by_part(parts)
   var transitions = List<Transition>(), start = 0
   for at in 0..parts.size - 1 {
-    invariant transitions.size == at and 0 <= start < tables[at].size
+    invariant transitions.size == at and 0 <= start < parts[at].pattern.states.size
     invariant start == entry_of(transitions, at) and follows_choices(parts, tables, transitions)
     invariant every done, way in transitions {
       is_shortest(parts[done].pattern, way, parts[done + 1].pattern)
@@ -55,7 +55,7 @@ pub fn best_transitions(parts: [Part]) -> List<Transition> {
   transitions
 }
 
-// For each part, the choice for each beat at which it might be entered.
+// For each part but the last, the choice for each beat at which it might be entered.
 fn choices_by_part(parts: [Part]) -> List<List<Choice>> {
   proved require can_plan(parts)
   claim never panics
@@ -63,40 +63,39 @@ fn choices_by_part(parts: [Part]) -> List<List<Choice>> {
   claim are_tables_from(parts, result, 0)
 
   last = parts.size - 1
-  var tables = List.filled(parts.size, List<Choice>())
-  tables[last] = endings(parts[last])
+  var tables = List.filled(last, List<Choice>()), later = endings(parts[last])
   for at in reverse 0..last {
     // The parts from `at` on are done, and each one's choices are the best given the next one's.
     invariant are_tables_from(parts, tables, at)
-    invariant fits(tables[at], parts.size - at)
+    invariant later == beats_left(parts, tables, at) and fits(later, parts.size - at)
 
-    tables[at] = best_choices(parts[at], parts[at + 1].pattern, tables[at + 1])
+    tables[at] = best_choices(parts[at], parts[at + 1].pattern, later)
+    later = tables[at].map(choice => choice.beats)
   }
 
   tables
 }
 
-// The last part has no choice but to finish its round.
-fn endings(last: Part) -> List<Choice> {
+// How many beats the last part lasts, from each entry. It has no choice but to finish its round.
+fn endings(last: Part) -> List<Int> {
   claim never panics
-  claim is_ending(last, result) and fits(result, 1)
+  claim result == ending_beats(last) and fits(result, 1)
 
   period = last.pattern.heights.size
   least = last.pattern.least_beats(last.rounds)
-  List.filled_by(period, start => {
-    Choice { beats: stretch_size(period, least, start, 0), exit: 0, extra: 0, entry: 0 }
-  })
+  List.filled_by(period, start => stretch_size(period, least, start, 0))
 }
 
-// `later` has the choices for the next part, whose pattern is `to`.
-fn best_choices(from: Part, to: Pattern, later: [Choice]) -> List<Choice> {
+// The next part's pattern is `to`, and `later` has the beats left in the act from each of its
+// entries.
+fn best_choices(from: Part, to: Pattern, later: [Int]) -> List<Choice> {
   proved require from.pattern.balls() == to.balls() and later.size == to.states.size
   proved require fits(later, 25)
   claim never panics
   claim terminates
   claim is_table(from, to, later, result)
   claim every count in 0..=25 {
-    if fits(later, count) { fits(result, count + 1) }
+    if fits(later, count) { fits(beats_of(result), count + 1) }
   }
 
   period = from.pattern.heights.size
@@ -112,7 +111,7 @@ fn best_choices(from: Part, to: Pattern, later: [Choice]) -> List<Choice> {
 }
 
 // Of the entries that `extra` throws can reach from this exit, the earliest that finishes soonest.
-fn best_entry(from: Pattern, exit: Size, to: Pattern, extra: Beats, later: [Choice]) -> Size? {
+fn best_entry(from: Pattern, exit: Size, to: Pattern, extra: Beats, later: [Int]) -> Size? {
   require exit < from.states.size, later.size == to.states.size
   claim never panics
   claim is_best_entry(from, exit, to, extra, later, later.size, result)
@@ -120,7 +119,7 @@ fn best_entry(from: Pattern, exit: Size, to: Pattern, extra: Beats, later: [Choi
   var best: Size? = none
   for entry, rest in later {
     if not can_join(from, exit, to, entry, extra) { continue }
-    if best is some(known) and later[known].beats <= rest.beats { continue }
+    if best is some(known) and later[known] <= rest { continue }
     best = entry
   }
 
@@ -128,7 +127,7 @@ fn best_entry(from: Pattern, exit: Size, to: Pattern, extra: Beats, later: [Choi
 }
 
 // Of the exits that lead to an entry, the earliest that finishes soonest.
-fn best_exit(start: Size, least: Int, extra: Beats, entries: [Size?], later: [Choice]) -> Choice {
+fn best_exit(start: Size, least: Int, extra: Beats, entries: [Size?], later: [Int]) -> Choice {
   proved require start < entries.size and 0 <= least <= 999 << 48 and fits(later, 25)
   proved require every reached in entries {
     if reached is some(entry) { entry < later.size }
@@ -143,7 +142,7 @@ fn best_exit(start: Size, least: Int, extra: Beats, entries: [Size?], later: [Ch
     invariant is_best_exit(start, least, extra, entries, later, exit, best)
 
     entry = reached else continue
-    beats = stretch_size(entries.size, least, start, exit) + extra + later[entry].beats
+    beats = stretch_size(entries.size, least, start, exit) + extra + later[entry]
     if best is some(known) and known.beats <= beats { continue }
     best = Choice { beats, exit, extra, entry }
   }

@@ -3,8 +3,8 @@
 part of choices
 
 // A list has at most 2^48 items, so this many parts can't overflow a count of beats.
-spec fn fits(choices: [Choice], parts: Int) -> Bool {
-  every choice in choices { 0 <= choice.beats <= parts * (1001 << 48) }
+spec fn fits(counts: [Int], parts: Int) -> Bool {
+  every beats in counts { 0 <= beats <= parts * (1001 << 48) }
 }
 
 spec fn stretch_beats(period: Int, least: Int, start: Int, end: Int) -> Int {
@@ -19,7 +19,7 @@ spec fn is_best_entry(
   exit: Int,
   to: Pattern,
   extra: Beats,
-  later: [Choice],
+  later: [Int],
   count: Int,
   best: Size?,
 ) -> Bool {
@@ -29,7 +29,7 @@ spec fn is_best_entry(
     and (if best is some(entry) { entry < count and can_join(from, exit, to, entry, extra) })
     and every other in 0..count {
       if can_join(from, exit, to, other, extra) {
-        best is some(entry) and (later[entry].beats, Int(entry)) <= (later[other].beats, other)
+        best is some(entry) and (later[entry], Int(entry)) <= (later[other], other)
       }
     }
 }
@@ -40,7 +40,7 @@ spec fn is_best_exit(
   least: Int,
   extra: Beats,
   entries: [Size?],
-  later: [Choice],
+  later: [Int],
   count: Int,
   best: Choice?,
 ) -> Bool {
@@ -66,21 +66,15 @@ spec fn is_best_exit(
     }
 }
 
-spec fn beats_at(choices: [Choice], start: Int) -> Int {
-  if 0 <= start < choices.size { choices[start].beats } else { 0 }
+spec fn beats_at(counts: [Int], start: Int) -> Int {
+  if 0 <= start < counts.size { counts[start] } else { 0 }
 }
 
 spec fn part_beats(from: Part, start: Int, end: Int) -> Int {
   stretch_beats(from.pattern.heights.size, from.pattern.least_beats(from.rounds), start, end)
 }
 
-spec fn is_best_choice(
-  from: Part,
-  to: Pattern,
-  later: [Choice],
-  start: Int,
-  choice: Choice,
-) -> Bool {
+spec fn is_best_choice(from: Part, to: Pattern, later: [Int], start: Int, choice: Choice) -> Bool {
   choice.exit < from.pattern.states.size
     and choice.entry < to.states.size
     and can_join(from.pattern, choice.exit, to, choice.entry, choice.extra)
@@ -103,7 +97,7 @@ proof fn best_of_best(
   to: Pattern,
   extra: Beats,
   entries: [Size?],
-  later: [Choice],
+  later: [Int],
   start: Int,
   choice: Choice,
 ) {
@@ -124,21 +118,24 @@ proof fn best_of_best(
   claim is_best_choice(from, to, later, start, choice)
 }
 
-spec fn is_table(from: Part, to: Pattern, later: [Choice], choices: [Choice]) -> Bool {
+spec fn is_table(from: Part, to: Pattern, later: [Int], choices: [Choice]) -> Bool {
   choices.size == from.pattern.states.size
     and every start, choice in choices { is_best_choice(from, to, later, start, choice) }
 }
 
-spec fn is_ending(last: Part, choices: [Choice]) -> Bool {
-  choices.size == last.pattern.states.size
-    and every start, choice in choices { choice.beats == part_beats(last, start, 0) }
+spec fn ending_beats(last: Part) -> [Int] {
+  range_list(0, last.pattern.states.size).map(start => part_beats(last, start, 0))
+}
+
+spec fn beats_of(choices: [Choice]) -> [Int] { choices.map(choice => choice.beats) }
+
+spec fn beats_left(parts: [Part], tables: [List<Choice>], at: Int) -> [Int] {
+  if not (0 <= at < parts.size) { return [] }
+  if at < tables.size { beats_of(tables[at]) } else { ending_beats(parts[at]) }
 }
 
 spec fn are_tables_from(parts: [Part], tables: [List<Choice>], first: Int) -> Bool {
-  0 <= first < tables.size
-    and tables.size == parts.size
-    and is_ending(parts[parts.size - 1], tables[parts.size - 1])
-    and every at in first..parts.size - 1 {
-      is_table(parts[at], parts[at + 1].pattern, tables[at + 1], tables[at])
-    }
+  0 <= first < parts.size and tables.size == parts.size - 1 and every at in first..tables.size {
+    is_table(parts[at], parts[at + 1].pattern, beats_left(parts, tables, at + 1), tables[at])
+  }
 }

@@ -26,7 +26,7 @@ spec fn is_no_worse(parts: [Part], route: [Transition], other: [Transition]) -> 
 }
 
 spec fn follows_choices(parts: [Part], tables: [List<Choice>], route: [Transition]) -> Bool {
-  route.size < parts.size and tables.size == parts.size and every at, way in route {
+  route.size <= tables.size < parts.size and every at, way in route {
     tables[at].get(entry_of(route, at)) is some(choice)
       and way.exit == choice.exit
       and way.entry == choice.entry
@@ -37,8 +37,7 @@ spec fn follows_choices(parts: [Part], tables: [List<Choice>], route: [Transitio
 
 // The beats of the whole act, if she follows `route` into part `at` and the choices from there.
 spec fn forecast(parts: [Part], tables: [List<Choice>], route: [Transition], at: Int) -> Int {
-  if not (0 <= at < tables.size) { return beats_before(parts, route, at) }
-  beats_before(parts, route, at) + beats_at(tables[at], entry_of(route, at))
+  beats_before(parts, route, at) + beats_at(beats_left(parts, tables, at), entry_of(route, at))
 }
 
 // A shortest way out of a part is no better than the choice, and is no earlier if it's as good.
@@ -53,7 +52,7 @@ proof fn choice_wins(parts: [Part], tables: [List<Choice>], route: [Transition],
 
   spec (from, to) = (parts[at].pattern, parts[at + 1].pattern)
   spec best = tables[at][entry_of(route, at)]
-  prove is_best_choice(parts[at], to, tables[at + 1], entry_of(route, at), best)
+  prove is_best_choice(parts[at], to, beats_left(parts, tables, at + 1), entry_of(route, at), best)
   transition.shortest_can_join(from, route[at], to, best.exit, best.entry, best.extra)
 }
 
