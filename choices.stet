@@ -19,9 +19,19 @@ import ./transition { Transition, can_join, is_fewest, is_lowest, is_shortest, w
 // throws, and enter the next part at `entry`. The act then ends `beats` after the part began.
 data Choice { beats: Int, exit: Size, extra: Beats, entry: Size }
 
+// These only show that a count of beats can't overflow. An act has up to 26 parts, each with up to
+// 999 rounds, and a round is a list, which Stet limits to 2^48 items.
+const most_parts = 26
+const longest_round = 1 << 48
+const longest_minimum = 999 * longest_round
+
+// After its minimum, a part waits less than a round for its exit. Its transition has at most 35
+// throws, which is less than the longest round too.
+const longest_part = longest_minimum + 2 * longest_round
+
 // The parts have the same number of balls, and are few enough that their beats can be counted.
 spec fn can_plan(parts: [Part]) -> Bool {
-  1 <= parts.size <= 26
+  1 <= parts.size <= most_parts
     and every other in parts { other.pattern.balls() == parts[0].pattern.balls() }
 }
 
@@ -90,11 +100,11 @@ fn endings(last: Part) -> List<Int> {
 // entries.
 fn best_choices(from: Part, to: Pattern, later: [Int]) -> List<Choice> {
   proved require from.pattern.balls() == to.balls() and later.size == to.states.size
-  proved require fits(later, 25)
+  proved require fits(later, most_parts - 1)
   claim never panics
   claim terminates
   claim is_table(from, to, later, result)
-  claim every count in 0..=25 {
+  claim every count in 0..most_parts {
     if fits(later, count) { fits(beats_of(result), count + 1) }
   }
 
@@ -128,7 +138,9 @@ fn best_entry(from: Pattern, exit: Size, to: Pattern, extra: Beats, later: [Int]
 
 // Of the exits that lead to an entry, the earliest that finishes soonest.
 fn best_exit(start: Size, least: Int, extra: Beats, entries: [Size?], later: [Int]) -> Choice {
-  proved require start < entries.size and 0 <= least <= 999 << 48 and fits(later, 25)
+  proved require start < entries.size
+    and 0 <= least <= longest_minimum
+    and fits(later, most_parts - 1)
   proved require every reached in entries {
     if reached is some(entry) { entry < later.size }
   }

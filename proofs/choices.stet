@@ -1,19 +1,23 @@
-// Why the choices make an act.
+// What makes a choice the best one, given how many beats are left from each entry of the next part.
+// Those are called `later`. fewest.stet shows that following such choices gives the best act.
 
 part of choices
 
-// A list has at most 2^48 items, so this many parts can't overflow a count of beats.
+// No count of beats is more than this many parts could last, so adding a part can't overflow it.
 spec fn fits(counts: [Int], parts: Int) -> Bool {
-  every beats in counts { 0 <= beats <= parts * (1001 << 48) }
+  every beats in counts { 0 <= beats <= parts * longest_part }
 }
 
+// How long a stretch lasts: `least` beats from beat `start`, and then until beat `end` comes up.
+// It's the rule that `stretch_size` is checked against, so the two have to stay apart.
 spec fn stretch_beats(period: Int, least: Int, start: Int, end: Int) -> Int {
   claim if period > 0 { least <= result < least + period }
 
   if period > 0 { least + (end - start - least).floor_mod(period) } else { 0 }
 }
 
-// It's the best of the first `count` entries.
+// Of the first `count` entries that `extra` throws can reach from `exit`, `best` leaves the fewest
+// beats, and is the earliest that does. It's none if they reach none.
 spec fn is_best_entry(
   from: Pattern,
   exit: Int,
@@ -34,7 +38,8 @@ spec fn is_best_entry(
     }
 }
 
-// It's the best of the first `count` exits.
+// `entries` has each exit's best entry. Of the first `count` exits that have one, `best` ends the
+// act soonest, and is the earliest that does. It's none if none has an entry.
 spec fn is_best_exit(
   start: Int,
   least: Int,
@@ -66,14 +71,19 @@ spec fn is_best_exit(
     }
 }
 
+// The count for an entry. The 0 is only there to define it for a beat that the pattern doesn't
+// have.
 spec fn beats_at(counts: [Int], start: Int) -> Int {
   if 0 <= start < counts.size { counts[start] } else { 0 }
 }
 
+// How long a part lasts if it's entered at `start`, and left at `end` as soon as it may be.
 spec fn part_beats(from: Part, start: Int, end: Int) -> Int {
   stretch_beats(from.pattern.heights.size, from.pattern.least_beats(from.rounds), start, end)
 }
 
+// For a part that's entered at `start`, the choice is a shortest transition with its beats counted
+// rightly. No other ends the act sooner, or as soon with an earlier exit and then entry.
 spec fn is_best_choice(from: Part, to: Pattern, later: [Int], start: Int, choice: Choice) -> Bool {
   choice.exit < from.pattern.states.size
     and choice.entry < to.states.size
@@ -118,22 +128,27 @@ proof fn best_of_best(
   claim is_best_choice(from, to, later, start, choice)
 }
 
+// There's a best choice for each beat at which the part might be entered.
 spec fn is_table(from: Part, to: Pattern, later: [Int], choices: [Choice]) -> Bool {
   choices.size == from.pattern.states.size
     and every start, choice in choices { is_best_choice(from, to, later, start, choice) }
 }
 
+// How long the last part lasts from each entry, given that it ends with a round.
 spec fn ending_beats(last: Part) -> [Int] {
   range_list(0, last.pattern.states.size).map(start => part_beats(last, start, 0))
 }
 
+// The beats left in the act from each entry, if she follows that entry's choice.
 spec fn beats_of(choices: [Choice]) -> [Int] { choices.map(choice => choice.beats) }
 
+// The beats left in the act from each entry of part `at`. The last part has no table of choices.
 spec fn beats_left(parts: [Part], tables: [List<Choice>], at: Int) -> [Int] {
   if not (0 <= at < parts.size) { return [] }
   if at < tables.size { beats_of(tables[at]) } else { ending_beats(parts[at]) }
 }
 
+// Each part from `first` on, but the last, has its best choices given those of the part after it.
 spec fn are_tables_from(parts: [Part], tables: [List<Choice>], first: Int) -> Bool {
   0 <= first < parts.size and tables.size == parts.size - 1 and every at in first..tables.size {
     is_table(parts[at], parts[at + 1].pattern, beats_left(parts, tables, at + 1), tables[at])
