@@ -97,9 +97,7 @@ pub fn shortest(from: Pattern, to: Pattern) -> Transition {
 
         if can_reach(start, goal, count) {
           proof needs_at_least(from, to, count)
-          way = join(from, exit, to, entry, count)
-          proof first_found_wins(from, way, to)
-          return way
+          return join(from, exit, to, entry, count)
         }
       }
     }

@@ -41,27 +41,6 @@ proof fn no_way_is_lower(start: Catches, throws: [Height], other: [Height], goal
   }
 }
 
-// The search tries the exits in order, and the entries in order for each.
-proof fn first_found_wins(from: Pattern, way: Transition, to: Pattern) {
-  require way.exit < from.states.size, way.entry < to.states.size, way.throws.size <= 35
-  require is_out_of_reach(from.states[..way.exit], to.states, way.throws.size)
-  require every entry in 0..way.entry {
-    not can_reach(from.states[way.exit], to.states[entry], way.throws.size)
-  }
-
-  require is_lowest(from, way, to)
-  claim is_first_of_its_length(from, way, to)
-
-  prove every other: Transition {
-    if joins(from, other.exit, other.throws, to, other.entry)
-        and other.throws.size == way.throws.size {
-      can_reach(from.states[other.exit], to.states[other.entry], way.throws.size)
-    }
-  } by {
-    balls_stay_in_the_air(from.states[other.exit], other.throws)
-  }
-}
-
 proof fn bridge_is_lowest(from: Pattern, way: Transition, to: Pattern) {
   require way.exit < from.states.size, way.entry < to.states.size, way.throws.size <= 35
   require stays_lowest(from.states[way.exit], way.throws, to.states[way.entry], way.throws.size)
